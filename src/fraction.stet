@@ -1,0 +1,106 @@
+// Exact fractions of any size. Every amount and probability is one, so that three thirds make one,
+// and two options that should be equal are equal.
+import big { Integer }
+
+// A fraction as claims see it. It isn't reduced, so compare two of them with `equals`.
+pub spec data Exactly { top: Int, bottom: Int }
+
+pub spec fn whole_number(n: Int) -> Exactly { Exactly { top: n, bottom: 1 } }
+
+pub spec fn plus(a: Exactly, b: Exactly) -> Exactly {
+  Exactly { top: a.top * b.bottom + b.top * a.bottom, bottom: a.bottom * b.bottom }
+}
+
+pub spec fn minus(a: Exactly, b: Exactly) -> Exactly {
+  Exactly { top: a.top * b.bottom - b.top * a.bottom, bottom: a.bottom * b.bottom }
+}
+
+pub spec fn times(a: Exactly, b: Exactly) -> Exactly {
+  Exactly { top: a.top * b.top, bottom: a.bottom * b.bottom }
+}
+
+pub spec fn equals(a: Exactly, b: Exactly) -> Bool { a.top * b.bottom == b.top * a.bottom }
+pub spec fn is_less(a: Exactly, b: Exactly) -> Bool { a.top * b.bottom < b.top * a.bottom }
+
+// It's always in lowest terms, so `==` compares values.
+pub type Fraction { pub readonly top: Integer, pub readonly bottom: Integer }
+  claim @bottom.value() > 0
+
+pub spec fn Fraction.exactly(self) -> Exactly {
+  Exactly { top: @top.value(), bottom: @bottom.value() }
+}
+
+pub fn whole(n: Int) -> Fraction {
+  claim result.exactly() == whole_number(n)
+
+  Fraction { top: Integer.from_int(n), bottom: Integer.from_int(1) }
+}
+
+pub fn of_integer(take n: Integer) -> Fraction { Fraction { top: n, bottom: Integer.from_int(1) } }
+
+fn divide_evenly(n: Integer, divisor: Integer) -> Integer {
+  claim result.value() * divisor.value() == n.value()
+
+  division = n.div_rem_floor(divisor) else panic("a common divisor isn't 0")
+  if not division.remainder.is_zero() { panic("a common divisor leaves no remainder") }
+  division.quotient
+}
+
+fn reduced(top: Integer, bottom: Integer) -> Fraction {
+  proved require bottom.value() > 0
+  claim equals(result.exactly(), Exactly { top: top.value(), bottom: bottom.value() })
+
+  common = top.magnitude.gcd(bottom.magnitude).to_integer()
+  Fraction { top: divide_evenly(top, common), bottom: divide_evenly(bottom, common) }
+}
+
+pub fn Fraction.add(self, other: Fraction) -> Fraction {
+  claim equals(result.exactly(), plus(@exactly(), other.exactly()))
+
+  reduced(@top.mul(other.bottom).add(other.top.mul(@bottom)), @bottom.mul(other.bottom))
+}
+
+pub fn Fraction.sub(self, other: Fraction) -> Fraction {
+  claim equals(result.exactly(), minus(@exactly(), other.exactly()))
+
+  reduced(@top.mul(other.bottom).sub(other.top.mul(@bottom)), @bottom.mul(other.bottom))
+}
+
+pub fn Fraction.mul(self, other: Fraction) -> Fraction {
+  claim equals(result.exactly(), times(@exactly(), other.exactly()))
+
+  reduced(@top.mul(other.top), @bottom.mul(other.bottom))
+}
+
+// Returns none if the divisor is 0.
+pub fn Fraction.div(self, divisor: Fraction) -> Fraction? {
+  claim (result is none) == (divisor.exactly().top == 0)
+  claim if result is some(quotient) {
+    equals(times(quotient.exactly(), divisor.exactly()), @exactly())
+  }
+
+  if divisor.is_zero() { return none }
+  top = @top.mul(divisor.bottom)
+  bottom = @bottom.mul(divisor.top)
+  if divisor.is_negative() { reduced(top.neg(), bottom.neg()) } else { reduced(top, bottom) }
+}
+
+pub fn Fraction.abs(self) -> Fraction { Fraction { top: @top.abs(), bottom: @bottom } }
+
+pub fn Fraction.is_zero(self) -> Bool {
+  claim result == (@exactly().top == 0)
+
+  @top.is_zero()
+}
+
+pub fn Fraction.is_negative(self) -> Bool {
+  claim result == (@exactly().top < 0)
+
+  @top.compare(Integer.from_int(0)) < 0
+}
+
+pub fn Fraction.is_below(self, other: Fraction) -> Bool {
+  claim result == is_less(@exactly(), other.exactly())
+
+  @top.mul(other.bottom).compare(other.top.mul(@bottom)) < 0
+}
