@@ -22,6 +22,18 @@ pub spec fn times(a: Exactly, b: Exactly) -> Exactly {
 pub spec fn equals(a: Exactly, b: Exactly) -> Bool { a.top * b.bottom == b.top * a.bottom }
 pub spec fn is_less(a: Exactly, b: Exactly) -> Bool { a.top * b.bottom < b.top * a.bottom }
 
+pub proof fn equals_is_transitive(a: Exactly, b: Exactly, c: Exactly) {
+  require b.bottom > 0, equals(a, b), equals(b, c)
+  claim equals(a, c)
+
+  prove a.top * c.bottom * b.bottom == c.top * a.bottom * b.bottom
+}
+
+pub proof fn plus_keeps_equal(a: Exactly, b: Exactly, c: Exactly) {
+  require equals(a, b)
+  claim equals(plus(a, c), plus(b, c))
+}
+
 // It's always in lowest terms, so `==` compares values.
 pub type Fraction { pub readonly top: Integer, pub readonly bottom: Integer }
   claim @bottom.value() > 0
