@@ -34,6 +34,18 @@ pub proof fn plus_keeps_equal(a: Exactly, b: Exactly, c: Exactly) {
   claim equals(plus(a, c), plus(b, c))
 }
 
+// A sum stays right when its terms are swapped for equal ones.
+pub proof fn sum_of_equals(sum: Exactly, a: Exactly, b: Exactly, same_a: Exactly, same_b: Exactly) {
+  require a.bottom > 0, b.bottom > 0, same_a.bottom > 0
+  require equals(sum, plus(a, b)), equals(a, same_a), equals(b, same_b)
+  claim equals(sum, plus(same_a, same_b))
+
+  plus_keeps_equal(a, same_a, b)
+  equals_is_transitive(sum, plus(a, b), plus(same_a, b))
+  plus_keeps_equal(b, same_b, same_a)
+  equals_is_transitive(sum, plus(same_a, b), plus(same_a, same_b))
+}
+
 // It's always in lowest terms, so `==` compares values.
 pub type Fraction { pub readonly top: Integer, pub readonly bottom: Integer }
   claim @bottom.value() > 0

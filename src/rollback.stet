@@ -1,0 +1,209 @@
+// Works backward from the payoffs to the value of every branch.
+import ./fraction { Exactly, Fraction, equals, is_less, minus, plus, times, whole, whole_number }
+import ./odds
+import ./sketch { Kind, Place }
+
+pub type Node = payoff(Fraction) | fork(Fork)
+pub data Fork { kind: Kind, name: Text, place: Place, branches: List<Branch>, value: Fraction }
+
+pub data Branch {
+  name: Text,
+  probability: Fraction,  // An option's is 1, since choosing it makes it certain.
+  is_filled_in: Bool,
+  cost: Fraction?,
+  to: Node,
+  value: Fraction,
+}
+
+pub data RejectedEvent { place: Place, reason: odds.Rejection }
+
+pub fn Node.value(self) -> Fraction {
+  match self {
+    :payoff(amount) => amount
+    :fork(fork) => fork.value
+  }
+}
+
+// Whether this one of the fork's branches is marked.
+pub fn Fork.is_best(self, branch: Branch) -> Bool {
+  @kind is :choice and not branch.value.is_below(@value)
+}
+
+spec fn is_highest(value: Fraction, branches: [Branch]) -> Bool {
+  (any branch in branches { branch.value == value })
+    and every branch in branches { not is_less(value.exactly(), branch.value.exactly()) }
+}
+
+spec fn weighted_sum(branches: [Branch]) -> Exactly {
+  claim result.bottom > 0
+
+  last = branches.last() else return whole_number(0)
+  plus(
+    weighted_sum(branches[..branches.size - 1]),
+    times(last.probability.exactly(), last.value.exactly()),
+  )
+}
+
+// The branch keeps its cost, and is worth what it leads to, less that cost.
+spec fn is_charged_once(drawn: sketch.Branch, branch: Branch) -> Bool {
+  cost = if drawn.cost is some(amount) { amount.exactly() } else { whole_number(0) }
+  after = match branch.to {
+    :payoff(amount) => amount.exactly()
+    :fork(fork) => fork.value.exactly()
+  }
+
+  branch.cost == drawn.cost and equals(branch.value.exactly(), minus(after, cost))
+}
+
+spec fn has_right_odds(drawn: [sketch.Branch], branches: [Branch]) -> Bool {
+  drawn.size == branches.size
+    and equals(odds.total(branches.map(branch => branch.probability)), whole_number(1))
+    and every at, branch in branches {
+      branch.probability.exactly().top >= 0
+        and (drawn[at].probability is none or drawn[at].probability == branch.probability)
+    }
+}
+
+spec fn has_right_value(drawn: sketch.Fork, fork: Fork) -> Bool {
+  match drawn.kind {
+    :choice => is_highest(fork.value, fork.branches)
+    :chance => has_right_odds(drawn.branches, fork.branches)
+      and equals(fork.value.exactly(), weighted_sum(fork.branches))
+  }
+}
+
+// The two trees have the same shape and payoffs, and every value in the second one is right.
+spec fn is_worked_back(drawn: sketch.Fork, fork: Fork) -> Bool {
+  fork.kind == drawn.kind
+    and fork.branches.size == drawn.branches.size
+    and has_right_value(drawn, fork)
+    and every at, branch in drawn.branches { is_branch_worked_back(branch, fork.branches[at]) }
+}
+
+spec fn is_branch_worked_back(drawn: sketch.Branch, branch: Branch) -> Bool {
+  is_charged_once(drawn, branch) and match drawn.to {
+    :payoff(amount) => branch.to is :payoff(kept) and kept == amount
+    :fork(next) => branch.to is :fork(worked) and is_worked_back(next, worked)
+  }
+}
+
+spec fn is_acceptable(drawn: sketch.Fork) -> Bool {
+  drawn.kind is :choice or odds.is_acceptable(drawn.branches.map(branch => branch.probability))
+}
+
+spec fn are_all_acceptable(drawn: sketch.Fork) -> Bool {
+  is_acceptable(drawn) and every branch in drawn.branches {
+    if branch.to is :fork(next) { are_all_acceptable(next) }
+  }
+}
+
+// The claim doesn't mention where the option is in the list, so the order can't matter.
+pub proof fn marks_the_unbeaten(drawn: sketch.Fork, fork: Fork, option: Branch) {
+  require is_worked_back(drawn, fork), fork.kind is :choice, fork.branches.has(option)
+  claim fork.is_best(option)
+    == every other in fork.branches { not is_less(option.value.exactly(), other.value.exactly()) }
+}
+
+fn highest_value(branches: [Branch]) -> Fraction {
+  require branches.size > 0
+  claim is_highest(result, branches)
+
+  var highest = branches[0].value
+  for at, branch in branches {
+    invariant any other in branches { other.value == highest }
+    invariant every other in branches[..at] {
+      not is_less(highest.exactly(), other.value.exactly())
+    }
+
+    if highest.is_below(branch.value) { highest = branch.value }
+  }
+
+  highest
+}
+
+fn average_value(branches: [Branch]) -> Fraction {
+  claim equals(result.exactly(), weighted_sum(branches))
+
+  var sum = whole(0)
+  for at, branch in branches {
+    invariant equals(sum.exactly(), weighted_sum(branches[..at]))
+
+    term = branch.probability.mul(branch.value)
+    spec before = sum.exactly()
+    sum = sum.add(term)
+    proof fraction.sum_of_equals(
+      sum.exactly(),
+      before,
+      term.exactly(),
+      weighted_sum(branches[..at]),
+      times(branch.probability.exactly(), branch.value.exactly()),
+    )
+  }
+
+  sum
+}
+
+fn probabilities(drawn: sketch.Fork) -> List<Fraction> {
+  match drawn.kind {
+    :choice => drawn.branches.map(_ => whole(1))
+    :chance => odds.complete(drawn.branches.map(branch => branch.probability))
+  }
+}
+
+fn work_back_branch(drawn: sketch.Branch, kind: Kind, probability: Fraction) -> Branch {
+  claim fails == (drawn.to is :fork(next) and not are_all_acceptable(next))
+  claim if succeeds {
+    is_branch_worked_back(drawn, result) and result.probability == probability
+  }
+
+  to: Node = match drawn.to {
+    :payoff(amount) => :payoff(amount)
+    :fork(next) => :fork(work_back(next))
+  }
+
+  value = to.value().sub(drawn.cost else whole(0))
+  is_filled_in = kind is :chance and drawn.probability is none
+  Branch { name: drawn.name, probability, is_filled_in, cost: drawn.cost, to, value }
+}
+
+// Fails if any chance event is rejected. `rejected_events` finds them all.
+pub fn work_back(drawn: sketch.Fork) -> Fork {
+  claim succeeds == are_all_acceptable(drawn)
+  claim if succeeds { is_worked_back(drawn, result) }
+
+  shares = probabilities(drawn)
+  var branches = List<Branch>()
+  for at, branch in drawn.branches {
+    invariant branches.size == at
+    invariant every i in 0..at { is_branch_worked_back(drawn.branches[i], branches[i]) }
+    invariant every i in 0..at { branches[i].probability == shares[i] }
+    invariant every done in drawn.branches[..at] {
+      if done.to is :fork(next) { are_all_acceptable(next) }
+    }
+
+    branches.push(work_back_branch(branch, drawn.kind, shares[at]))
+  }
+
+  prove branches.map(branch => branch.probability) == shares
+  value = match drawn.kind {
+    :choice => highest_value(branches)
+    :chance => average_value(branches)
+  }
+
+  Fork { kind: drawn.kind, name: drawn.name, place: drawn.place, branches, value }
+}
+
+pub fn rejected_events(drawn: sketch.Fork) -> List<RejectedEvent> {
+  claim result.is_empty() == are_all_acceptable(drawn)
+
+  var rejected = List<RejectedEvent>()
+  _ = probabilities(drawn) catch reason {
+    rejected.push(RejectedEvent { place: drawn.place, reason })
+  }
+
+  for branch in drawn.branches {
+    if branch.to is :fork(next) { rejected.append(rejected_events(next)) }
+  }
+
+  rejected
+}
