@@ -59,6 +59,11 @@ pub fn can_enter(sheet: Page, row: Int, column: Int, heading: Heading) -> Bool {
 
 fn is_shape_start(glyph: Char) -> Bool { glyph is '[' | '(' or symbol_kind(glyph) is not none }
 
+// Whether this is a line or the end of a shape, which would join whatever is to its right.
+pub fn leads_right(glyph: Char) -> Bool {
+  is_line(glyph) or glyph is ']' | ')' or symbol_kind(glyph) is not none
+}
+
 // Tells a horizontal line from a hyphen or a minus sign, which stands alone.
 pub fn starts_line(sheet: Page, row: Int, column: Int) -> Bool {
   glyph = sheet.glyph(row, column)
