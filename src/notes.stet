@@ -1,0 +1,126 @@
+// Decides what a phrase above or below a branch means, and which branch it belongs to.
+import ./figures { Figure }
+import ./fraction { Fraction, whole }
+import ./sketch { Kind }
+
+// The words that the redrawn tree puts around what it has worked out.
+pub const value_prefix = "worth "
+pub const best_suffix = " (best)"
+pub const filled_in_suffix = " (filled in)"
+
+// A cost belongs to the branch over the phrase, and the others to the branch under it.
+pub type Note =
+  | cost(Figure)
+  | probability(Fraction)
+  | name(Text)
+  | probability_or_cost(Figure)  // a bare number from 0 to 1, between two branches
+
+// Whether there's a branch directly over the phrase, and what the one directly under it leaves.
+pub data Neighbors { has_over: Bool, under: Kind? }
+
+pub table Misfit        | message: Str {
+  unattached            | "this isn't directly above or below a branch (start a comment with \"# \")"
+  not_a_figure          | "this isn't a figure such as 30%, 0.3, 1/3, 500 or $20k"
+  not_a_cost            | "only a cost, such as 500 or $20k, can be below a branch"
+  cost_above            | "a cost goes below its branch, not above it"
+  negative_cost         | "write a cost without a minus sign, since it's always subtracted"
+  probability_below     | "a probability goes above its branch, not below it"
+  probability_of_option | "a branch from a square has no probability, and its cost goes below it"
+  not_a_probability     | "a probability is from 0 to 1, or from 0% to 100%, and a cost goes below"
+  name_or_cost          | "this could be a name or the upper branch's cost: add a blank row"
+}
+
+// What an earlier run wrote is skipped, so that a redrawn tree can be edited and read again.
+fn is_result(phrase: Str) -> Bool {
+  value =
+    phrase.strip_prefix(value_prefix).map(rest => rest.trim_suffix(best_suffix).trim_prefix("~"))
+  (value else phrase.strip_suffix(filled_in_suffix)) is some(text)
+    and figures.parse(text) is not none
+}
+
+// Reads a figure that may be in parentheses, and may have a label that says what it is.
+fn parse_word(word: Str) -> Figure? {
+  text = if word.starts_with("(") and word.ends_with(")") {
+    word.trim_prefix("(").trim_suffix(")")
+  } else {
+    word
+  }
+
+  lower = text.lower_ascii()
+  if lower.starts_with("p=") {
+    figure = try figures.parse(text[2..])
+    return if figure.form is :amount { none } else { Figure { ..figure, form: :share } }
+  }
+
+  if lower.starts_with("cost") {
+    figure = try figures.parse(text[4..].trim_start_chars(ascii_set(":= ")))
+    return if figure.form is :share { none } else { Figure { ..figure, form: :amount } }
+  }
+
+  figures.parse(text)
+}
+
+fn is_probability(figure: Figure) -> Bool {
+  figure.form is not :amount
+    and not figure.value.is_negative()
+    and not whole(1).is_below(figure.value)
+}
+
+fn place_figure(take figure: Figure, neighbors: Neighbors) -> Note {
+  if neighbors.under == :chance and is_probability(figure) {
+    if neighbors.has_over and figure.form is :bare { return :probability_or_cost(figure) }
+    return :probability(figure.value)
+  }
+
+  if neighbors.has_over and figure.form is not :share {
+    if figure.value.is_negative() { fail Misfit.negative_cost }
+    return :cost(figure)
+  }
+
+  if figure.form is :amount { fail Misfit.cost_above }
+  match neighbors.under {
+    none => fail Misfit.probability_below
+    some(:choice) => fail Misfit.probability_of_option
+    some(:chance) => fail Misfit.not_a_probability
+  }
+}
+
+// Among words, a whole number is part of the name, as in "Tier 1".
+fn probability_among_words(word: Str) -> Fraction? {
+  figure = try parse_word(word)
+  if is_probability(figure) and (figure.form is :share or word.has('.')) {
+    figure.value
+  } else {
+    none
+  }
+}
+
+// Reads a name, which may have a probability in it, as in "Win (30%)".
+fn place_words(words: [Str], neighbors: Neighbors) -> List<Note> {
+  under = neighbors.under else fail Misfit.not_a_cost
+  var notes = List<Note>(), name_words = List<Str>()
+  for word in words {
+    if under is :chance and probability_among_words(word) is some(value) {
+      notes.push(:probability(value))
+    } else {
+      name_words.push(word)
+    }
+  }
+
+  name = name_words.join(" ")
+  if name.bytes.any(byte => byte.is_digit()) {
+    if name_words.size == 1 and not name[0].is_letter() { fail Misfit.not_a_figure }
+    if neighbors.has_over { fail Misfit.name_or_cost }
+  }
+
+  notes + [:name(name)]
+}
+
+pub fn read(phrase: Str, neighbors: Neighbors) -> List<Note> {
+  if not neighbors.has_over and neighbors.under is none { fail Misfit.unattached }
+  if phrase == "?" or is_result(phrase) { return [] }
+
+  text = phrase.replace("p = ", "p=").replace("P = ", "P=")
+  if parse_word(text) is some(figure) { return [place_figure(figure, neighbors)] }
+  place_words(text.words().list(), neighbors)
+}

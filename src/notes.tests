@@ -1,0 +1,50 @@
+import ./helpers { ratio }
+
+const above_outcome = Neighbors { has_over: false, under: :chance }
+const above_option = Neighbors { has_over: false, under: :choice }
+const below_branch = Neighbors { has_over: true, under: none }
+const between_outcomes = Neighbors { has_over: true, under: :chance }
+const between_options = Neighbors { has_over: true, under: :choice }
+
+test "a probability is above its branch" {
+  expect read(each("25%", "0.25", "1/4", "(.25)", "p=0.25", "P = 25%"), above_outcome)
+    == [:probability(ratio(1, 4))]
+  expect read(each("25%", "1/4", "p=0.25"), between_outcomes) == [:probability(ratio(1, 4))]
+}
+
+test "a cost is below its branch" {
+  phrase = each("2,000", "$2k", "(2000)", "cost 2k", "Cost: $2,000")
+  expect read(phrase, each(below_branch, between_options, between_outcomes)) is [:cost(cost)]
+    and cost.value == whole(2000)
+}
+
+test "a small number between branches is only in doubt above an outcome" {
+  expect read("0.5", between_outcomes) is [:probability_or_cost(_)]
+  expect read("0.5", between_options) is [:cost(_)]
+  expect read(each("$0.50", "cost 0.5"), between_outcomes) is [:cost(_)]
+}
+
+test "a name is above its branch" {
+  expect read(each("Win big 25%", "Win big (0.25)", "1/4 Win big"), between_outcomes)
+    == [:probability(ratio(1, 4)), :name("Win big")]
+  expect read("Tier 1", above_outcome) == [:name("Tier 1")]
+  expect read("Discount 10%", above_option) == [:name("Discount 10%")]
+  expect read("worth a try", above_option) == [:name("worth a try")]
+}
+
+test "what an earlier run worked out is skipped" {
+  expect read(each("worth ~-$3.33", "worth 5 (best)", "2/3 (filled in)", "?"), above_outcome) == []
+}
+
+expect read("5", Neighbors { has_over: false, under: none }) fails Misfit.unattached
+expect read("3O%", above_outcome) fails Misfit.not_a_figure
+expect read("1,5", between_options) fails Misfit.not_a_figure
+expect read("legal 500", below_branch) fails Misfit.not_a_cost
+expect read("legal 500", between_options) fails Misfit.name_or_cost
+expect read("$500", above_outcome) fails Misfit.cost_above
+expect read("-500", below_branch) fails Misfit.negative_cost
+expect read("30%", below_branch) fails Misfit.probability_below
+expect read("30%", between_options) fails Misfit.probability_of_option
+expect read("30", above_outcome) fails Misfit.not_a_probability
+expect read("130%", between_outcomes) fails Misfit.not_a_probability
+expect read("-0.1", above_outcome) fails Misfit.not_a_probability
