@@ -18,7 +18,7 @@ pub type Use = free | other | branch(BranchId, Kind)
 pub type Tracing {
   sheet: read Page,
   uses: List<List<Use>>,
-  branch_count: Size = 0,
+  pub readonly branch_count: Size = 0,
   pub readonly roots: List<Fork> = [],
 }
 

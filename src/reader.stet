@@ -1,0 +1,188 @@
+// Reads the trees in a drawing. Whatever isn't part of a line has to be attached to a branch, or
+// it's reported.
+import ./figures { Figure }
+import ./fraction { Fraction }
+import ./notes { Neighbors, Note }
+import ./page { Page, Span }
+import ./sketch { Kind, Problem }
+import ./strokes
+import ./trace { BranchId, Tracing }
+
+pub data Unreadable { problems: List<Problem> }
+
+// What's written above and below one branch.
+type Attached {
+  name: (Text, Span)? = none,
+  probability: Fraction? = none,
+  cost: (Figure, Span)? = none,
+}
+
+// A phrase, with the branches that are directly over and under it.
+type Position { span: Span, over: BranchId?, under: BranchId? }
+
+// Returns the phrases that aren't part of any line, in reading order.
+fn free_phrases(sheet: Page, tracing: Tracing) -> List<Span> {
+  var phrases = List<Span>()
+  for row in 0..sheet.height() {
+    var column = 0
+    while column < sheet.width(row) {
+      if sheet.glyph(row, column) == ' ' or tracing.use_at(row, column) is not :free {
+        column += 1
+        continue
+      }
+
+      phrase = sheet.phrase(row, column, at => tracing.use_at(row, at) is not :free)
+      phrases.push(phrase)
+      column = phrase.to
+    }
+  }
+
+  phrases
+}
+
+// Returns the branch in this row that shares a column with the phrase.
+fn branch_beside(tracing: Tracing, phrase: Span, row: Int) -> (BranchId, Kind)? {
+  var found = List<(BranchId, Kind)>()
+  for column in phrase.from..phrase.to {
+    if tracing.use_at(row, column) is :branch(id, leaves) { found.push_unique((id, leaves)) }
+  }
+
+  if found.size > 1 {
+    fail phrase.problem("this reaches across two branches: move it along to one")
+  }
+
+  found.first()
+}
+
+fn read_phrase(sheet: Page, tracing: Tracing, span: Span) -> List<(Note, Position)> {
+  if strokes.has_strokes(sheet, span) { fail span.problem(trace.not_joined) }
+  over = branch_beside(tracing, span, span.row - 1)
+  under = branch_beside(tracing, span, span.row + 1)
+  found = notes.read(sheet.text(span), Neighbors {
+    has_over: over is not none,
+    under: under?.1,
+  }) catch misfit {
+    fail span.problem(misfit.message)
+  }
+
+  found.map(note => (note, Position { span, over: over?.0, under: under?.0 }))
+}
+
+fn attach(edit branches: [Attached], note: Note, position: Position) {
+  span = position.span
+  id = (if note is :cost(_) { position.over } else { position.under })
+    else panic("a note is beside its branch")
+  edit branch = branches[id]
+  match note {
+    :cost(figure) => {
+      if branch.cost is not none {
+        fail span.problem("the branch above this already has a cost")
+      }
+
+      branch.cost = (figure, span)
+    }
+    :probability(value) => {
+      if branch.probability is not none {
+        fail span.problem("the branch below this already has a probability")
+      }
+
+      branch.probability = value
+    }
+    :name(name) => {
+      if branch.name is not none { fail span.problem(second_name) }
+      branch.name = (name, span)
+    }
+    :probability_or_cost(figure) => {
+      settled: Note = if branch.probability is none {
+        :probability(figure.value)
+      } else {
+        :cost(figure)
+      }
+
+      attach(edit branches, settled, position)
+    }
+  }
+}
+
+const second_name = "the branch below this already has a name"
+
+// Returns what's attached to each branch, by its id.
+fn attach_phrases(sheet: Page, tracing: Tracing) -> List<Attached> {
+  var problems = List<Problem>(), found = List<(Note, Position)>()
+  for span in free_phrases(sheet, tracing) {
+    found.append(read_phrase(sheet, tracing, span)) catch problem { problems.push(problem) }
+  }
+
+  // A number that's in doubt goes last, and takes whichever place is left.
+  found.sort_by(((note, _)) => note is :probability_or_cost(_))
+  var branches = List.filled(tracing.branch_count, Attached {})
+  for (note, position) in found {
+    attach(edit branches, note, position) catch problem { problems.push(problem) }
+  }
+
+  if problems.is_empty() { return branches }
+  fail Unreadable {
+    problems: problems.sorted_by(problem => (problem.place.line, problem.place.column)),
+  }
+}
+
+// Returns the figure's value, once it's sure to be in the same currency as the rest of its tree.
+fn amount(figure: Figure, span: Span, edit currency: Text) -> Fraction {
+  if figure.currency is some(sign) {
+    if currency.is_empty() { currency = sign }
+    if currency != sign {
+      fail span.problem("this tree has amounts in both {currency} and {sign}")
+    }
+  }
+
+  figure.value
+}
+
+fn assemble(fork: trace.Fork, attached: [Attached], edit currency: Text) -> sketch.Fork {
+  var branches = List<sketch.Branch>()
+  for branch in fork.branches {
+    written = attached[branch.id]
+    if written.name is some((_, span)) and not branch.name.is_empty() {
+      fail span.problem(second_name)
+    }
+
+    cost = if written.cost is some((figure, span)) {
+      some(amount(figure, span, edit currency))
+    } else {
+      none
+    }
+
+    to: sketch.Node = match branch.to {
+      :tip(figure, span) => :payoff(amount(figure, span, edit currency))
+      :fork(next) => :fork(assemble(next, attached, edit currency))
+    }
+
+    name = written.name?.0 else branch.name
+    branches.push(sketch.Branch { name, probability: written.probability, cost, to })
+  }
+
+  sketch.Fork {
+    kind: fork.shape.kind,
+    name: fork.shape.name,
+    place: fork.shape.span.place(),
+    branches,
+  }
+}
+
+fn read_page(sheet: Page) -> List<sketch.Tree> {
+  tracing = trace.follow_trees(sheet)
+  attached = attach_phrases(sheet, tracing)
+  var trees = List<sketch.Tree>()
+  for fork in tracing.roots {
+    var currency = ""
+    root = assemble(fork, attached, edit currency)
+    trees.push(sketch.Tree { root, currency })
+  }
+
+  trees
+}
+
+// Returns the trees from the top down. There are none if the text has only blanks and comments.
+pub fn read_trees(text: Str) -> List<sketch.Tree> {
+  read_page(Page(text)) catch Problem(problem) { fail Unreadable { problems: [problem] } }
+}

@@ -1,0 +1,65 @@
+fn outline(fork: sketch.Fork) -> Text {
+  branches = fork.branches.map(branch => {
+    var text = branch.name
+    if branch.probability is some(share) { text += "@{figures.exact_probability(share)}" }
+    if branch.cost is some(cost) { text += "-{figures.exact_amount(cost, "")}" }
+    match branch.to {
+      :payoff(payoff) => "{text}:{figures.exact_amount(payoff, "")}"
+      :fork(next) => "{text}:{outline(next)}"
+    }
+  })
+
+  if fork.kind is :choice { "[{branches.join(" ")}]" } else { "({branches.join(" ")})" }
+}
+
+// Returns the outline of each tree, or the problems.
+fn described(drawing: Str) -> Text {
+  trees = read_trees(drawing) catch Unreadable(e) {
+    return e.problems.map(p => "{p.place.line}:{p.place.column}: {p.message}").join("\n")
+  }
+
+  trees.map(tree => tree.currency + outline(tree.root)).join(" ")
+}
+
+test "figures and names are attached to their own branches" {
+  drawing = """
+    # A comment
+                          Win 30%
+                      +------------- $500
+       +-- Bid ---( )-+     40
+       |   20         +-- Lose -- 0
+    [ ]+
+       | Pass
+       +------- 5
+    """
+
+  expect described(drawing) == "$[Bid-20:(Win@30%-40:500 Lose:0) Pass:5]"
+}
+
+test "between two outcomes, a small bare number takes the place that's free" {
+  expect described("( )+-- a ------- 1\n   |  0.7\n   +-- b ------- 2") == "(a:1 b@70%:2)"
+  expect described("( )+-- a ------- 1\n   |  0.7  40%\n   +-- b ------- 2") == "(a-0.7:1 b@40%:2)"
+  expect described("( )+-- a ------- 1\n   |  0.7  40\n   +-- b ------- 2") == "(a-40:1 b@70%:2)"
+}
+
+test "figures line up with wide characters and tabs" {
+  expect described("[ ]-- 契約契約 --( )-- 9\n\t\t    1") == "[契約契約:(-1:9)]"
+}
+
+expect described("[ ]-- $1\n\n[ ]-- €2") == "$[:1] €[:2]"
+expect described("\n# nothing here\n") == ""
+
+test "nothing is dropped" {
+  expect described("[ ]------ 9\n    1  2") == "2:8: the branch above this already has a cost"
+  expect described("    1%  2%\n( )------- 9")
+    == "1:9: the branch below this already has a probability"
+  expect described("    a\n[ ]-- b -- 9") == "1:5: the branch below this already has a name"
+  expect described("[ ]--( )-- 9\n    50000").starts_with("2:5: this reaches across two branches")
+  expect described("[ ]-- €9\n   $1") == "1:7: this tree has amounts in both $ and €"
+  expect described("[ ]+-- a -- 1\n\n   +-- b -- 2") == "3:4: this isn't joined to the tree"
+}
+
+test "every loose figure is reported" {
+  expect described("[ ]---- 9  8\n\n    5").lines().map(line => Text(line.first_bytes(4)))
+    == ["1:12", "3:5:"]
+}
