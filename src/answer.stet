@@ -1,0 +1,42 @@
+// Turns the text of a drawing into everything that the command has to say about it.
+import ./figures
+import ./odds { Rejection }
+import ./reader
+import ./redraw { Style }
+import ./rollback
+import ./sketch { Problem }
+
+// A tree with a rejected event adds problems and no output, and doesn't affect the other trees.
+pub data Answer { output: Text, problems: List<Problem> }
+
+fn rejection_message(reason: Rejection) -> Text {
+  why = match reason {
+    :negative => "a probability is below 0"
+    :several_missing => "more than one probability is missing"
+    :wrong_total(total) =>
+      "its probabilities add up to {figures.exact_probability(total)}, not 100%"
+  }
+
+  "this chance event is rejected: {why}"
+}
+
+pub fn of(text: Str, style: Style) -> Answer {
+  trees = reader.read_trees(text) catch reader.Unreadable(e) {
+    return Answer { output: "", problems: e.problems }
+  }
+
+  var sections = List<Text>(), problems = List<Problem>()
+  for tree in trees {
+    root = rollback.work_back(tree.root) catch _ {
+      for event in rollback.rejected_events(tree.root) {
+        problems.push(Problem { place: event.place, message: rejection_message(event.reason) })
+      }
+
+      continue
+    }
+
+    sections.push(redraw.drawing(root, tree.currency, style))
+  }
+
+  Answer { output: sections.join("\n"), problems }
+}
