@@ -15,7 +15,7 @@ pub fn branch(
   cost: Int? = none,
   name: Str = "",
 ) -> Branch {
-  Branch { name, probability, cost: cost.map(amount => whole(amount)), to }
+  Branch { id: 0, name, probability, cost: cost.map(amount => whole(amount)), to }
 }
 
 pub fn fork(kind: Kind, take branches: List<Branch>, name: Str = "") -> Fork {
@@ -58,7 +58,17 @@ fn random_fork(edit dice: random.Rng, levels: Int) -> Fork {
 // Makes a tree with no rejected event, and up to three forks on a path.
 pub fn generated_tree(seed: u32) -> Fork {
   var dice = random.new(seed)
-  random_fork(edit dice, 3)
+  var root = random_fork(edit dice, 3), count: Size = 0
+  number_branches(edit root, edit count)
+  root
+}
+
+fn number_branches(edit from: Fork, edit count: Size) {
+  for edit taken in from.branches {
+    taken.id = count
+    count += 1
+    if edit taken.to is :fork(next) { number_branches(edit next, edit count) }
+  }
 }
 
 pub fn model_probability(event: Fork, outcome: Branch) -> Fraction {

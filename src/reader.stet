@@ -4,9 +4,9 @@ import ./figures { Figure }
 import ./fraction { Fraction }
 import ./notes { Neighbors, Note }
 import ./page { Page, Span }
-import ./sketch { Kind, Problem }
+import ./sketch { BranchId, Kind, Problem }
 import ./strokes
-import ./trace { BranchId, Tracing }
+import ./trace { Tracing }
 
 pub data Unreadable { problems: List<Problem> }
 
@@ -158,7 +158,7 @@ fn assemble(fork: trace.Fork, attached: [Attached], edit currency: Text) -> sket
     }
 
     name = written.name?.0 else branch.name
-    branches.push(sketch.Branch { name, probability: written.probability, cost, to })
+    branches.push(sketch.Branch { id: branch.id, name, probability: written.probability, cost, to })
   }
 
   sketch.Fork {

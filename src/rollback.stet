@@ -1,12 +1,13 @@
 // Works backward from the payoffs to the value of every branch.
 import ./fraction { Exactly, Fraction, equals, is_less, minus, plus, times, whole, whole_number }
 import ./odds
-import ./sketch { Kind, Place }
+import ./sketch { BranchId, Kind, Place }
 
 pub type Node = payoff(Fraction) | fork(Fork)
 pub data Fork { kind: Kind, name: Text, place: Place, branches: List<Branch>, value: Fraction }
 
 pub data Branch {
+  id: BranchId,
   name: Text,
   probability: Fraction,  // An option's is 1, since choosing it makes it certain.
   is_filled_in: Bool,
@@ -163,7 +164,7 @@ fn work_back_branch(drawn: sketch.Branch, kind: Kind, probability: Fraction) -> 
 
   value = to.value().sub(drawn.cost else whole(0))
   is_filled_in = kind is :chance and drawn.probability is none
-  Branch { name: drawn.name, probability, is_filled_in, cost: drawn.cost, to, value }
+  Branch { id: drawn.id, name: drawn.name, probability, is_filled_in, cost: drawn.cost, to, value }
 }
 
 // Fails if any chance event is rejected. `rejected_events` finds them all.

@@ -14,7 +14,9 @@ pub type Node = payoff(Fraction) | fork(Fork)
 pub data Fork { kind: Kind, name: Text, place: Place, branches: List<Branch> }
   where branches.size > 0
 
-pub data Branch { name: Text, probability: Fraction?, cost: Fraction?, to: Node }
+// No two branches of a tree have the same id.
+pub type BranchId = Size
+pub data Branch { id: BranchId, name: Text, probability: Fraction?, cost: Fraction?, to: Node }
 
 // The currency is empty if no amount has a sign.
 pub data Tree { root: Fork, currency: Text }

@@ -2,11 +2,8 @@
 // that whatever is left can be attached to a branch or reported.
 import ./figures { Figure }
 import ./page { Page, Span, cell }
-import ./sketch { Kind }
+import ./sketch { BranchId, Kind }
 import ./strokes { Heading, Shape, is_line }
-
-// Branches are numbered in the order they're found.
-pub type BranchId = Size
 
 pub data Fork { shape: Shape, branches: List<Branch> }
 pub data Branch { id: BranchId, name: Text, to: End }
