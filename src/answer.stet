@@ -3,6 +3,7 @@ import ./figures
 import ./odds { Rejection }
 import ./reader
 import ./redraw { Style }
+import ./report
 import ./rollback
 import ./sketch { Problem }
 
@@ -36,6 +37,7 @@ pub fn of(text: Str, style: Style) -> Answer {
     }
 
     sections.push(redraw.drawing(root, tree.currency, style))
+    sections.push(report.of(root, tree.currency))
   }
 
   Answer { output: sections.join("\n"), problems }

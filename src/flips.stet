@@ -151,7 +151,7 @@ pub fn find(decision: Fork) -> List<Flip> {
   var flips = List<Flip>()
   for option in decision.branches {
     overtake = Goal {
-      target: decision.value,
+      target: copy decision.value,
       direction: :rise,
       must_pass: false,
       favored: :option(option.id),
@@ -163,13 +163,18 @@ pub fn find(decision: Fork) -> List<Flip> {
       search_branch(option, Goal { ..overtake, must_pass: true }, edit flips)
       search_branch(
         option,
-        Goal { target: decision.value, direction: :fall, must_pass: true, favored: :rest_of_tie },
+        Goal {
+          target: copy decision.value,
+          direction: :fall,
+          must_pass: true,
+          favored: :rest_of_tie,
+        },
         edit flips,
       )
     } else if runner_up is some(target) {
       search_branch(
         option,
-        Goal { target, direction: :fall, must_pass: false, favored: :runners_up },
+        Goal { target: copy target, direction: :fall, must_pass: false, favored: :runners_up },
         edit flips,
       )
     }

@@ -8,7 +8,7 @@ import system
 import ./answer
 
 // Works back through sideways decision trees. It redraws each one with the value of every branch
-// and the best choices marked.
+// and the best choices marked, and shows where each decision would flip.
 data Options {
   file: cli.FileOrDash?,  // the drawing, which is standard input if it's left out
   ascii: Bool,            // draw with + - | = in place of box-drawing characters

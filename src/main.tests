@@ -34,6 +34,18 @@ const deal_answer = """
          |   worth $0
          +-- Walk away ---------------------------------------------- $0
 
+  # Deal: choose Pursue, worth $130,000. That's $130,000 more than Walk away.
+  #
+  #   Estimate                  Now       Flips at  Move               In favor of
+  #   cost of Pursue        $20,000       $150,000  up $130,000        Walk away
+  #   probability of Win        30%             4%  down 26 points     Walk away
+  #   payoff of Win        $500,000    ~$66,666.67  down ~$433,333.33  Walk away
+  #   probability of Lose       70%            96%  up 26 points       Walk away
+  #   payoff of Lose             $0  ~-$185,714.29  down ~$185,714.29  Walk away
+  #   payoff of Walk away        $0       $130,000  up $130,000        Walk away
+  #
+  # When a probability moves, the others of its event keep their proportions.
+
   """
 
 test "the output can be read again, from standard input" with scenarios {

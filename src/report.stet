@@ -1,0 +1,161 @@
+// Says in words what each decision comes to, and where it would flip. Every line is a comment, so
+// that the whole output can be read again.
+import unicode
+import ./figures
+import ./flips { Flip }
+import ./fraction { Fraction }
+import ./rollback { Branch, Fork }
+import ./sketch { BranchId }
+
+fn count_names(fork: Fork, edit counts: Map<Text, Int>) {
+  for branch in fork.branches {
+    counts.increment(branch.name)
+    if branch.to is :fork(next) { count_names(next, edit counts) }
+  }
+}
+
+// A branch goes by its name if that's unique in the tree, and otherwise by the way to it.
+fn label_branches(
+  fork: Fork,
+  prefix: Str,
+  counts: Map<Text, Int>,
+  edit labels: Map<BranchId, Text>,
+) {
+  var siblings = Map<Text, Int>()
+  for branch in fork.branches { siblings.increment(branch.name) }
+  for at, branch in fork.branches {
+    label = if branch.name.is_empty() {
+      "{prefix}branch {at + 1}"
+    } else if counts[branch.name] == 1 {
+      branch.name
+    } else if siblings[branch.name] == 1 {
+      prefix + branch.name
+    } else {
+      "{prefix}{branch.name} (branch {at + 1})"
+    }
+
+    if branch.to is :fork(next) { label_branches(next, "{label} > ", counts, edit labels) }
+    labels[branch.id] = label
+  }
+}
+
+type Report {
+  labels: Map<BranchId, Text>,
+  currency: Text,
+  lines: List<Text> = [],
+  moves_probability: Bool = false,
+}
+
+const most_names = 3
+
+// The drawing shows every value, so a long list is cut short.
+fn Report.names(self, options: [Branch]) -> Text {
+  var names = options.first_items(most_names).map(option => @labels[option.id])
+  if options.size > most_names {
+    names.push((options.size - most_names).with_noun("other", "others"))
+  }
+
+  last = names.pop() else panic("there's at least one option to name")
+  if names.is_empty() { last } else { "{names.join(", ")} and {last}" }
+}
+
+fn Report.amount(self, value: Fraction) -> Text { figures.rounded_amount(value, @currency) }
+
+fn Report.row(self, flip: Flip, favored: Str) -> List<Text> {
+  distance = flip.point.sub(flip.now).abs()
+  (now, point, size) = if flip.estimate is :probability {
+    points = figures.rounded_percent(distance)
+    (
+      figures.exact_probability(flip.now),
+      figures.rounded_percent(flip.point) + "%",
+      if points == "1" { "1 point" } else { "{points} points" },
+    )
+  } else {
+    (figures.exact_amount(flip.now, @currency), @amount(flip.point), @amount(distance))
+  }
+
+  way = if flip.direction is :rise { "up" } else { "down" }
+  move = if distance.is_zero() { "any {flip.direction.name}" } else { "{way} {size}" }
+  ["{flip.estimate.name} of {@labels[flip.branch]}", now, point, move, favored]
+}
+
+fn Report.add_flips(edit self, decision: Fork, runners_up: [Branch]) {
+  found = flips.find(decision)
+  if found.is_empty() {
+    return @lines.push("No estimate can change this choice on its own.")
+  }
+
+  var rows: List<List<Text>> = [["Estimate", "Now", "Flips at", "Move", "In favor of"]]
+  for flip in found {
+    favored = match flip.favored {
+      :option(id) => @labels[id]
+      :runners_up => @names(runners_up)
+      :rest_of_tie => "the rest of the tie"
+    }
+
+    rows.push(@row(flip, favored))
+  }
+
+  @lines.push("")
+  for line in unicode.format_table(rows, [:left, :right, :right, :left, :left]).lines() {
+    @lines.push("  {line}")
+  }
+
+  if found.any(flip => flip.estimate is :probability) { @moves_probability = true }
+}
+
+fn Report.add_decision(edit self, decision: Fork, title: Str) {
+  best = decision.branches.filter(option => decision.is_best(option))
+  value = @amount(decision.value)
+  runner_up = flips.runner_up_value(decision)
+  runners_up = decision.branches.filter(option => option.value == runner_up)
+  verdict = if best.size > 1 {
+    "{@names(best)} are tied, at {value}."
+  } else if runner_up is some(second) {
+    "choose {@names(best)}, worth {value}. That's {@amount(decision.value.sub(second))} more than {@names(runners_up)}."
+  } else {
+    "{@names(best)} is the only option, worth {value}."
+  }
+
+  @lines.push("")
+  @lines.push("{title}: {verdict}")
+  if decision.branches.size > 1 { @add_flips(decision, runners_up) }
+}
+
+fn Report.add_later_decisions(edit self, fork: Fork) {
+  for branch in fork.branches {
+    :fork(next) = branch.to else continue
+    if next.kind is :choice {
+      after = @labels[branch.id]
+      @add_decision(
+        next,
+        if next.name.is_empty() { "After {after}" } else { "{next.name}, after {after}" },
+      )
+    }
+
+    @add_later_decisions(next)
+  }
+}
+
+pub fn of(root: Fork, currency: Str) -> Text {
+  var counts = Map<Text, Int>(), labels = Map<BranchId, Text>()
+  count_names(root, edit counts)
+  label_branches(root, "", counts, edit labels)
+
+  var report = Report { labels, currency }
+  title = if root.name.is_empty() { "At the start" } else { root.name[..] }
+  match root.kind {
+    :choice => report.add_decision(root, title)
+    :chance => report.lines = ["", "{title}: worth {report.amount(root.value)} on average."]
+  }
+
+  report.add_later_decisions(root)
+  if report.moves_probability {
+    report.lines.append([
+      "",
+      "When a probability moves, the others of its event keep their proportions.",
+    ])
+  }
+
+  report.lines[1..].map(line => "# {line}".trim_end() + "\n").join("")
+}

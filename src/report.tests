@@ -1,0 +1,87 @@
+import ./reader
+
+// Returns the report's lines, without their comment marks, padding and blank lines.
+fn reported(drawing: Str) -> List<Text> {
+  tree = reader.read_trees(drawing)[0]
+  lines = of(rollback.work_back(tree.root), tree.currency).lines()
+  expect lines.all(line => line == "#" or line.starts_with("# "))
+  lines
+    .filter(line => line != "#")
+    .map(
+      line => line[2..].split_text("  ")
+        .map(part => part.trim())
+        .filter(part => part != "")
+        .join(" | ")
+    )
+}
+
+const heading = "Estimate | Now | Flips at | Move | In favor of"
+
+test "a later choice puts a floor under an option, and has its own flips" {
+  drawing = """
+    [ ]+-- Stay ------------------- 10
+       |
+       +-- Go ---[Size]+-- Big ---- 50
+            5          |    20
+                       +-- Small -- 25
+    """
+
+  expect reported(drawing) == [
+    "At the start: choose Go, worth 25. That's 15 more than Stay.",
+    heading,
+    "payoff of Stay | 10 | 25 | up 15 | Stay",
+    "cost of Go | 5 | 20 | up 15 | Stay",
+    "Size, after Go: choose Big, worth 30. That's 5 more than Small.",
+    heading,
+    "cost of Big | 20 | 25 | up 5 | Small",
+    "payoff of Big | 50 | 45 | down 5 | Small",
+    "payoff of Small | 25 | 30 | up 5 | Small",
+  ]
+}
+
+test "any move breaks a tie, and a third option has to catch up" {
+  expect reported("[ ]+-- A -- 5\n   +-- B -- 3\n   +-- C -- 5") == [
+    "At the start: A and C are tied, at 5.",
+    heading,
+    "payoff of A | 5 | 5 | any rise | A",
+    "payoff of A | 5 | 5 | any fall | the rest of the tie",
+    "payoff of B | 3 | 5 | up 2 | B",
+    "payoff of C | 5 | 5 | any rise | C",
+    "payoff of C | 5 | 5 | any fall | the rest of the tie",
+  ]
+}
+
+test "a probability moves against the others in proportion" {
+  drawing = """
+                     1/2
+    [ ]+-- Bid --( )+------ 9
+       |            | 1/3
+       |            +------ 3
+       |            +------ 0
+       +-- Pass -- 3
+    """
+
+  // Without its first outcome the event is worth 2, and 9p + 2(1 - p) is 3 when p is 1/7.
+  expect reported(drawing)
+    .has("probability of Bid > branch 1 | 50% | ~14.29% | down ~35.71 points | Pass")
+}
+
+test "branches with the same name are told apart" {
+  drawing = """
+    [ ]+-- A --[ ]+-- Win -- 4
+       |          +-- Win -- 3
+       |
+       +-- B --[ ]--- Win -- 1
+    """
+
+  lines = reported(drawing)
+  expect lines.has(
+    "After A: choose A > Win (branch 1), worth 4. That's 1 more than A > Win (branch 2)."
+  )
+  expect lines.has("After B: B > Win is the only option, worth 1.")
+}
+
+expect reported("(Toss)-- 4") == ["Toss: worth 4 on average."]
+
+expect reported("[ ]+-- 9\n" + "   +-- 1\n".repeat(5))[0]
+  .ends_with("than branch 2, branch 3, branch 4 and 2 others.")
