@@ -47,7 +47,9 @@ fn parse_decimal(text: Str) -> Fraction? {
 }
 
 fn parse_share(text: Str) -> Fraction? {
-  if text.strip_suffix("%") is some(percent) { return (try parse_decimal(percent)).div(whole(100)) }
+  if text.strip_suffix("%") is some(percent) {
+    return (try parse_decimal(percent.trim_suffix(" "))).div(whole(100))
+  }
 
   (top, bottom) = text.cut('/')
   (try parse_decimal(top)).div(try parse_decimal(try bottom))
@@ -80,6 +82,7 @@ pub fn parse(text: Str) -> Figure? {
   var rest: Text = text.trim_prefix("+")
   var is_negative = take_prefix(edit rest, minus_signs) is not none
   currency = take_prefix(edit rest, currencies)
+  if currency is not none { rest = rest.trim_prefix(" ") }
   if not is_negative {
     is_negative = take_prefix(edit rest, minus_signs) is not none
   }

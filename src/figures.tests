@@ -5,6 +5,7 @@ expect parse("1/3") == Figure { value: ratio(1, 3), form: :share }
 expect parse(".25") == Figure { value: ratio(1, 4), form: :bare }
 expect parse("+1,250.5") == Figure { value: ratio(2501, 2), form: :bare }
 expect parse("1.5M") == Figure { value: whole(1_500_000), form: :amount }
+expect parse("30 %") == parse("30%") and parse("$ 5") == parse("$5")
 expect parse("2B")?.value == whole(2_000_000_000)
 
 test "a minus sign may be on either side of a currency sign" {

@@ -1,4 +1,5 @@
 // Decides what a phrase above or below a branch means, and which branch it belongs to.
+import unicode
 import ./figures { Figure }
 import ./fraction { Fraction, whole }
 import ./sketch { Kind }
@@ -20,7 +21,7 @@ pub data Neighbors { has_over: Bool, under: Kind? }
 
 pub table Misfit        | message: Str {
   unattached            | "this isn't directly above or below a branch (start a comment with \"# \")"
-  not_a_figure          | "this isn't a figure such as 30%, 0.3, 1/3, 500 or $20k"
+  not_a_figure          | "expected one figure such as 30%, 1/3 or $20k, with two spaces before the next"
   not_a_cost            | "only a cost, such as 500 or $20k, can be below a branch"
   cost_above            | "a cost goes below its branch, not above it"
   negative_cost         | "write a cost without a minus sign, since it's always subtracted"
@@ -95,6 +96,12 @@ fn probability_among_words(word: Str) -> Fraction? {
   }
 }
 
+// Takes text with a digit in it. It's no name if it's one word such as 3O%, or has no letters.
+fn is_mistyped_figure(text: Str) -> Bool {
+  chars = text.char_list()
+  if text.has(' ') { not chars.any(unicode.is_letter) } else { not unicode.is_letter(chars[0]) }
+}
+
 // Reads a name, which may have a probability in it, as in "Win (30%)".
 fn place_words(words: [Str], neighbors: Neighbors) -> List<Note> {
   under = neighbors.under else fail Misfit.not_a_cost
@@ -109,7 +116,7 @@ fn place_words(words: [Str], neighbors: Neighbors) -> List<Note> {
 
   name = name_words.join(" ")
   if name.bytes.any(byte => byte.is_digit()) {
-    if name_words.size == 1 and not name[0].is_letter() { fail Misfit.not_a_figure }
+    if is_mistyped_figure(name) { fail Misfit.not_a_figure }
     if neighbors.has_over { fail Misfit.name_or_cost }
   }
 
@@ -120,7 +127,7 @@ pub fn read(phrase: Str, neighbors: Neighbors) -> List<Note> {
   if not neighbors.has_over and neighbors.under is none { fail Misfit.unattached }
   if phrase == "?" or is_result(phrase) { return [] }
 
-  text = phrase.replace("p = ", "p=").replace("P = ", "P=")
+  text = phrase.replace("p = ", "p=").replace("P = ", "P=").replace(" %", "%")
   if parse_word(text) is some(figure) { return [place_figure(figure, neighbors)] }
   place_words(text.words().list(), neighbors)
 }

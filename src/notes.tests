@@ -38,6 +38,8 @@ test "what an earlier run worked out is skipped" {
 
 expect read("5", Neighbors { has_over: false, under: none }) fails Misfit.unattached
 expect read("3O%", above_outcome) fails Misfit.not_a_figure
+expect read("20 000", above_option) fails Misfit.not_a_figure
+expect read("Win 25 %", above_outcome) == [:probability(ratio(1, 4)), :name("Win")]
 expect read("1,5", between_options) fails Misfit.not_a_figure
 expect read("legal 500", below_branch) fails Misfit.not_a_cost
 expect read("legal 500", between_options) fails Misfit.name_or_cost

@@ -158,7 +158,9 @@ fn Tracing.read_after_line(self, row: Int, line_end: Int) -> Next {
     or strokes.empty_shape_at(@sheet, row, after) is not none
   figure = figures.parse(@sheet.text(words)) else {
     if goes_on { return :name(words) }
-    fail words.problem("expected a payoff such as 500 or -$20k, but found \"{@sheet.text(words)}\"")
+    fail words.problem(
+      "expected a payoff, as in \"-- Lose -- -$20k\", but found \"{@sheet.text(words)}\""
+    )
   }
 
   if goes_on and after <= words.to + 1 { fail on_the_line(words) }
