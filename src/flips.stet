@@ -14,7 +14,7 @@ pub type Direction = rise | fall
 pub type Favored =
   | option(BranchId)
   | runners_up
-  | rest_of_tie  // The option that falls drops out, and the others stay.
+  | rest_of_tie(BranchId)  // This option drops out, and the others stay.
 
 // At `point`, the favored options are level with the best. If the choice is tied now, `point` is
 // the last value at which it still is, and that may be `now`.
@@ -167,7 +167,7 @@ pub fn find(decision: Fork) -> List<Flip> {
           target: copy decision.value,
           direction: :fall,
           must_pass: true,
-          favored: :rest_of_tie,
+          favored: :rest_of_tie(option.id),
         },
         edit flips,
       )

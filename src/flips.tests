@@ -78,7 +78,7 @@ fn expect_favored(decision: sketch.Fork, flip: Flip, before: [Bool], after: [Boo
   for at, option in decision.branches {
     match flip.favored {
       :option(id) => if option.id == id { expect after[at] }
-      :rest_of_tie => expect after.count(mark => mark) == before.count(mark => mark) - 1
+      :rest_of_tie(id) => expect after[at] == (before[at] and option.id != id)
       :runners_up => expect after[at] == (values.count(other => values[at].is_below(other)) <= 1)
     }
   }

@@ -79,7 +79,7 @@ fn Report.row(self, flip: Flip, favored: Str) -> List<Text> {
   ["{flip.estimate.name} of {@labels[flip.branch]}", now, point, move, favored]
 }
 
-fn Report.add_flips(edit self, decision: Fork, runners_up: [Branch]) {
+fn Report.add_flips(edit self, decision: Fork, best: [Branch], runners_up: [Branch]) {
   found = flips.find(decision)
   if found.is_empty() {
     return @lines.push("No estimate can change this choice on its own.")
@@ -90,7 +90,8 @@ fn Report.add_flips(edit self, decision: Fork, runners_up: [Branch]) {
     favored = match flip.favored {
       :option(id) => @labels[id]
       :runners_up => @names(runners_up)
-      :rest_of_tie => "the rest of the tie"
+      :rest_of_tie(id) if best is [a, b] => @labels[if a.id == id { b.id } else { a.id }]
+      :rest_of_tie(_) => "the rest of the tie"
     }
 
     rows.push(@row(flip, favored))
@@ -119,7 +120,7 @@ fn Report.add_decision(edit self, decision: Fork, title: Str) {
 
   @lines.push("")
   @lines.push("{title}: {verdict}")
-  if decision.branches.size > 1 { @add_flips(decision, runners_up) }
+  if decision.branches.size > 1 { @add_flips(decision, best, runners_up) }
 }
 
 fn Report.add_later_decisions(edit self, fork: Fork) {

@@ -44,10 +44,10 @@ test "any move breaks a tie, and a third option has to catch up" {
     "At the start: A and C are tied, at 5.",
     heading,
     "payoff of A | 5 | 5 | any rise | A",
-    "payoff of A | 5 | 5 | any fall | the rest of the tie",
+    "payoff of A | 5 | 5 | any fall | C",
     "payoff of B | 3 | 5 | up 2 | B",
     "payoff of C | 5 | 5 | any rise | C",
-    "payoff of C | 5 | 5 | any fall | the rest of the tie",
+    "payoff of C | 5 | 5 | any fall | A",
   ]
 }
 
@@ -81,6 +81,7 @@ test "branches with the same name are told apart" {
   expect lines.has("After B: B > Win is the only option, worth 1.")
 }
 
+expect reported("[ ]+-- 1" + "\n   +-- 1".repeat(2))[3].ends_with("any fall | the rest of the tie")
 expect reported("(Toss)-- 4") == ["Toss: worth 4 on average."]
 
 expect reported("[ ]+-- 9\n" + "   +-- 1\n".repeat(5))[0]
