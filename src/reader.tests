@@ -63,3 +63,48 @@ test "every loose figure is reported" {
   expect described("[ ]---- 9  8\n\n    5").lines().map(line => Text(line.first_bytes(4)))
     == ["1:12", "3:5:"]
 }
+
+const sample = """
+                              Win 30%
+                          +------------ $500
+                          |     40
+           +-- Bid ---( )-+       .2
+           |   20         +-- Tie ----[ ]--+-- 7
+  Deal [ ]-+              |                |
+           |              +-- Lose -- -9   +-- 8
+           |
+           +-- Pass -- 5
+  """
+
+fn with_glyph(row: Int, column: Int, glyph: Str) -> Text {
+  var lines = (sample + "\n\n").lines().map(line => line.pad_end(60))
+  lines[row] = "{lines[row][..column]}{glyph}{lines[row][column + 1..]}"
+  lines.join("\n")
+}
+
+fn sample_trees(text: Str) -> List<sketch.Tree>? {
+  read_trees(text) catch _ { none }
+}
+
+test "a digit that's added anywhere shows in the tree, or is reported" {
+  original = read_trees(sample)
+  for row, line in (sample + "\n\n").lines() {
+    for column, glyph in line.pad_end(60).bytes {
+      if glyph == ' ' {
+        expect sample_trees(with_glyph(row, column, "3")) != original
+      }
+    }
+  }
+}
+
+test "a gap in a line never makes a different tree" {
+  original = described(sample)
+  expect original == "$[Bid-20:(Win@30%-40:500 Tie@20%:[:7 :8] Lose:-9) Pass:5]"
+  for row, line in sample.lines() {
+    for column, glyph in line.bytes {
+      if glyph is not '-' | '|' | '+' or line[column..].starts_with("-9") { continue }
+      damaged = with_glyph(row, column, " ")
+      if sample_trees(damaged) is not none { expect described(damaged) == original }
+    }
+  }
+}

@@ -186,6 +186,11 @@ fn Tracing.check_payoff(self, payoff: Figure, span: Span, gap: Int) {
   }
 }
 
+fn has_loose_dash(name: Str) -> Bool {
+  words = name.words().list()
+  [words[0], words[words.size - 1]].any(word => word.char_list().all(is_line))
+}
+
 fn Tracing.follow_branch(edit self, start: Span, leaves: Kind) -> Branch {
   id = @branch_count
   @branch_count += 1
@@ -198,6 +203,10 @@ fn Tracing.follow_branch(edit self, start: Span, leaves: Kind) -> Branch {
       :name(words) => {
         if not name.is_empty() { fail words.problem("this branch already has a name") }
         name = @sheet.text(words)
+        if has_loose_dash(name) {
+          fail words.problem("there's a gap in the line beside this name")
+        }
+
         column = @sheet.skip_spaces(row, words.to)
       }
       :shape(shape) => {

@@ -75,6 +75,7 @@ test "a line that can't be followed is reported where it goes wrong" {
   expect traced("[ ]--( )") == "1:6: no branch leaves this square or circle"
   expect traced("[ ]+-- 1\n   |") == "2:4: this line leads to no branch"
   expect traced("[ ]-- a --+-- 1") == "1:11: a branch can only fork or bend at a square or a circle"
+  expect traced("[ ]-- Bid - -( )-- 1") == "1:7: there's a gap in the line beside this name"
   expect traced("[ ]-- a -- b -- 1") == "1:12: this branch already has a name"
   expect traced("[ ]+-- 1\n( )+-- 2") == "2:4: two lines meet here: move them apart"
   expect traced("[ ]+--[ ]+-- 1\n   +--[ ]+-- 2") == "2:10: two lines meet here: move them apart"
