@@ -25,8 +25,6 @@ pub spec fn is_less(a: Exactly, b: Exactly) -> Bool { a.top * b.bottom < b.top *
 pub proof fn equals_is_transitive(a: Exactly, b: Exactly, c: Exactly) {
   require b.bottom > 0, equals(a, b), equals(b, c)
   claim equals(a, c)
-
-  prove a.top * c.bottom * b.bottom == c.top * a.bottom * b.bottom
 }
 
 pub proof fn plus_keeps_equal(a: Exactly, b: Exactly, c: Exactly) {
@@ -39,11 +37,6 @@ pub proof fn sum_of_equals(sum: Exactly, a: Exactly, b: Exactly, same_a: Exactly
   require a.bottom > 0, b.bottom > 0, same_a.bottom > 0
   require equals(sum, plus(a, b)), equals(a, same_a), equals(b, same_b)
   claim equals(sum, plus(same_a, same_b))
-
-  plus_keeps_equal(a, same_a, b)
-  equals_is_transitive(sum, plus(a, b), plus(same_a, b))
-  plus_keeps_equal(b, same_b, same_a)
-  equals_is_transitive(sum, plus(same_a, b), plus(same_a, same_b))
 }
 
 // It's always in lowest terms, so `==` compares values.

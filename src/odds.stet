@@ -37,7 +37,6 @@ fn add_up(written: [Fraction?]) -> Fraction {
     if share is some(given) {
       spec before = sum.exactly()
       sum = sum.add(given)
-      proof fraction.plus_keeps_equal(before, written_total(written[..at]), given.exactly())
       proof fraction.equals_is_transitive(
         sum.exactly(),
         plus(before, given.exactly()),

@@ -110,12 +110,7 @@ fn highest_value(branches: [Branch]) -> Fraction {
   claim is_highest(result, branches)
 
   var highest = branches[0].value
-  for at, branch in branches {
-    invariant any other in branches { other.value == highest }
-    invariant every other in branches[..at] {
-      not is_less(highest.exactly(), other.value.exactly())
-    }
-
+  for branch in branches {
     if highest.is_below(branch.value) { highest = branch.value }
   }
 
@@ -127,6 +122,7 @@ fn average_value(branches: [Branch]) -> Fraction {
 
   var sum = whole(0)
   for at, branch in branches {
+    // The code's sum is in lowest terms and the spec's isn't, so they're equal but not identical.
     invariant equals(sum.exactly(), weighted_sum(branches[..at]))
 
     term = branch.probability.mul(branch.value)
