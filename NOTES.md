@@ -21,3 +21,28 @@
 5. Every figure that I drew goes to its own branch, or I'm told where it is. None is dropped.
 6. A choice holds until an estimate reaches the flip point that I'm shown, and changes there. An
    estimate with no flip point can't change the choice on its own.
+
+## Other rules
+- Text that can't be attached, or a line that can't be followed, stops the whole file, since it could
+  belong to any tree.
+- A figure belongs to a branch if it shares a column with that branch's horizontal line. Columns are
+  those of a terminal, with a tab stop at every eighth.
+- A branch has at most one name, one probability and one cost. A square or a circle may have a single
+  branch.
+- A number in a name is just part of the name, as in `Bid $500`. The exception is a percentage, a
+  fraction or a decimal up to 1 among the words above a circle's branch, which is its probability.
+- Words between two branches name the lower one. If they hold any other number they're refused, since
+  it could be the upper one's cost.
+- A cost can't be negative, and a payoff can't touch its line, since either sign could be meant.
+- Commas group thousands, and `k`, `M` and `B` multiply, in either case. A tree may use one of the
+  signs `$ € £ ¥ ₹`, which is then shown on all of its amounts.
+- Text to the left of a root is its name.
+- `worth …` and `… (filled in)` are skipped when they're read, and worked out again. To keep a
+  filled-in probability or change it, delete `(filled in)`. Comments aren't copied to the output.
+- Every square is marked and reported, even one that the best plan never reaches.
+- A probability only moves between 0 and 1, and a cost no lower than 0. A cost that wasn't drawn isn't
+  an estimate.
+- A flip point is where another option draws level, even if it can never get ahead. For a choice
+  that's tied now, it's the last value at which the same options are tied.
+- Numbers from the drawing are shown in full. Others are rounded to two places, or to four digits if
+  that shows more.
