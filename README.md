@@ -79,11 +79,10 @@ These are proved for every tree, once it has been read:
   of its branches, and a square is worth its best option. None of this is rounded.
 - An option counts as best exactly when no other option is worth more, so equal ones both do, in any
   order.
+- Every fraction is in lowest terms, so two that are equal in value are never told apart.
 
 These are only tested:
 - Reading the drawing and attaching its figures, on hand-drawn sketches and damaged copies of one.
 - Printing the values and the marks. Generated trees are also redrawn and read back.
 - The flip points. On generated trees, each estimate is moved to, short of and (for a tie) past its
   flip point, and the choice is compared with a slow model that adds up every path of every plan.
-
-Each time that a fraction is reduced, a check at run time makes sure that nothing was left over.

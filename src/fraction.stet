@@ -1,6 +1,7 @@
 // Exact fractions of any size. Every amount and probability is one, so that three thirds make one,
 // and two options that should be equal are equal.
 import big { Integer }
+import ./divisors { gcd }
 
 // A fraction as claims see it. It isn't reduced, so compare two of them with `equals`.
 pub spec data Exactly { top: Int, bottom: Int }
@@ -39,9 +40,19 @@ pub proof fn sum_of_equals(sum: Exactly, a: Exactly, b: Exactly, same_a: Exactly
   claim equals(sum, plus(same_a, same_b))
 }
 
-// It's always in lowest terms, so `==` compares values.
 pub type Fraction { pub readonly top: Integer, pub readonly bottom: Integer }
-  claim @bottom.value() > 0
+  // It's always in lowest terms.
+  claim @bottom.value() > 0, gcd(@top.value(), @bottom.value()) == 1
+
+// So `==` compares values, however they were reached.
+pub proof fn is_compared_by_value(a: Fraction, b: Fraction) {
+  claim (a == b) == equals(a.exactly(), b.exactly())
+
+  divisors.gcd_scales(b.bottom.value(), a.top.value(), a.bottom.value())
+  divisors.gcd_scales(a.bottom.value(), b.top.value(), b.bottom.value())
+  a.top.equals_by_value(b.top)
+  a.bottom.equals_by_value(b.bottom)
+}
 
 pub spec fn Fraction.exactly(self) -> Exactly {
   Exactly { top: @top.value(), bottom: @bottom.value() }
@@ -56,19 +67,24 @@ pub fn whole(n: Int) -> Fraction {
 pub fn of_integer(take n: Integer) -> Fraction { Fraction { top: n, bottom: Integer.from_int(1) } }
 
 fn divide_evenly(n: Integer, divisor: Integer) -> Integer {
+  proved require divisor.value() > 0, n.value() / divisor.value() * divisor.value() == n.value()
   claim result.value() * divisor.value() == n.value()
 
   division = n.div_rem_floor(divisor) else panic("a common divisor isn't 0")
-  if not division.remainder.is_zero() { panic("a common divisor leaves no remainder") }
   division.quotient
 }
 
-fn reduced(top: Integer, bottom: Integer) -> Fraction {
+fn reduced(take top: Integer, take bottom: Integer) -> Fraction {
   proved require bottom.value() > 0
   claim equals(result.exactly(), Exactly { top: top.value(), bottom: bottom.value() })
 
-  common = top.magnitude.gcd(bottom.magnitude).to_integer()
-  Fraction { top: divide_evenly(top, common), bottom: divide_evenly(bottom, common) }
+  common = divisors.greatest(top, bottom)
+  if common.to_int() == 1 { return Fraction { top, bottom } }
+
+  proof divisors.gcd_divides(top.value(), bottom.value())
+  (lowest_top, lowest_bottom) = (divide_evenly(top, common), divide_evenly(bottom, common))
+  proof divisors.gcd_scales(common.value(), lowest_top.value(), lowest_bottom.value())
+  Fraction { top: lowest_top, bottom: lowest_bottom }
 }
 
 pub fn Fraction.add(self, other: Fraction) -> Fraction {
