@@ -1,5 +1,6 @@
 // Works backward from the payoffs to the value of every branch.
-import ./fraction { Exactly, Fraction, equals, is_less, minus, plus, times, whole, whole_number }
+import ./exact { Exactly, is_less, minus, plus, times, whole_number }
+import ./fraction { Fraction, whole }
 import ./odds
 import ./sketch { BranchId, Kind, Place }
 
@@ -36,8 +37,6 @@ spec fn is_highest(value: Fraction, branches: [Branch]) -> Bool {
 }
 
 spec fn weighted_sum(branches: [Branch]) -> Exactly {
-  claim result.bottom > 0
-
   last = branches.last() else return whole_number(0)
   plus(
     weighted_sum(branches[..branches.size - 1]),
@@ -53,14 +52,14 @@ spec fn is_charged_once(drawn: sketch.Branch, branch: Branch) -> Bool {
     :fork(fork) => fork.value.exactly()
   }
 
-  branch.cost == drawn.cost and equals(branch.value.exactly(), minus(after, cost))
+  branch.cost == drawn.cost and branch.value.exactly() == minus(after, cost)
 }
 
 spec fn has_right_odds(drawn: [sketch.Branch], branches: [Branch]) -> Bool {
   drawn.size == branches.size
-    and equals(odds.total(branches.map(branch => branch.probability)), whole_number(1))
+    and odds.total(branches.map(branch => branch.probability)) == whole_number(1)
     and every at, branch in branches {
-      branch.probability.exactly().top >= 0
+      not is_less(branch.probability.exactly(), whole_number(0))
         and (drawn[at].probability is none or drawn[at].probability == branch.probability)
     }
 }
@@ -69,7 +68,7 @@ spec fn has_right_value(drawn: sketch.Fork, fork: Fork) -> Bool {
   match drawn.kind {
     :choice => is_highest(fork.value, fork.branches)
     :chance => has_right_odds(drawn.branches, fork.branches)
-      and equals(fork.value.exactly(), weighted_sum(fork.branches))
+      and fork.value.exactly() == weighted_sum(fork.branches)
   }
 }
 
@@ -118,23 +117,13 @@ fn highest_value(branches: [Branch]) -> Fraction {
 }
 
 fn average_value(branches: [Branch]) -> Fraction {
-  claim equals(result.exactly(), weighted_sum(branches))
+  claim result.exactly() == weighted_sum(branches)
 
   var sum = whole(0)
   for at, branch in branches {
-    // The code's sum is in lowest terms and the spec's isn't, so they're equal but not identical.
-    invariant equals(sum.exactly(), weighted_sum(branches[..at]))
+    invariant sum.exactly() == weighted_sum(branches[..at])
 
-    term = branch.probability.mul(branch.value)
-    spec before = sum.exactly()
-    sum = sum.add(term)
-    proof fraction.sum_of_equals(
-      sum.exactly(),
-      before,
-      term.exactly(),
-      weighted_sum(branches[..at]),
-      times(branch.probability.exactly(), branch.value.exactly()),
-    )
+    sum = sum.add(branch.probability.mul(branch.value))
   }
 
   sum
