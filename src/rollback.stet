@@ -5,17 +5,30 @@ import ./odds
 import ./sketch { BranchId, Kind, Place }
 
 pub type Node = payoff(Fraction) | fork(Fork)
-pub data Fork { kind: Kind, name: Text, place: Place, branches: List<Branch>, value: Fraction }
 
-pub data Branch {
-  id: BranchId,
-  name: Text,
-  probability: Fraction,  // An option's is 1, since choosing it makes it certain.
-  is_filled_in: Bool,
-  cost: Fraction?,
-  to: Node,
-  value: Fraction,
+pub type Fork {
+  pub readonly kind: Kind,
+  pub readonly name: Text,
+  pub readonly place: Place,
+  pub readonly branches: List<Branch>,
+  pub readonly value: Fraction,
 }
+  claim if @kind is :choice { is_highest(@value, @branches) }
+  claim if @kind is :chance {
+    is_distribution(@branches) and @value.exactly() == weighted_sum(@branches)
+  }
+
+pub type Branch {
+  pub readonly id: BranchId,
+  pub readonly name: Text,
+  pub readonly probability: Fraction,  // An option's is 1, since choosing it makes it certain.
+  pub readonly is_filled_in: Bool,
+  pub readonly cost: Fraction?,
+  pub readonly to: Node,
+  pub readonly value: Fraction,
+}
+  // It's worth what it leads to, less its own cost, once.
+  claim @value.exactly() == minus(worth(@to), charge(@cost))
 
 pub data RejectedEvent { place: Place, reason: odds.Rejection }
 
@@ -31,12 +44,23 @@ pub fn Fork.is_best(self, branch: Branch) -> Bool {
   @kind is :choice and not branch.value.is_below(@value)
 }
 
-spec fn is_highest(value: Fraction, branches: [Branch]) -> Bool {
+pub spec fn worth(node: Node) -> Exactly {
+  match node {
+    :payoff(amount) => amount.exactly()
+    :fork(fork) => fork.value.exactly()
+  }
+}
+
+pub spec fn charge(cost: Fraction?) -> Exactly {
+  if cost is some(amount) { amount.exactly() } else { whole_number(0) }
+}
+
+pub spec fn is_highest(value: Fraction, branches: [Branch]) -> Bool {
   (any branch in branches { branch.value == value })
     and every branch in branches { not is_less(value.exactly(), branch.value.exactly()) }
 }
 
-spec fn weighted_sum(branches: [Branch]) -> Exactly {
+pub spec fn weighted_sum(branches: [Branch]) -> Exactly {
   last = branches.last() else return whole_number(0)
   plus(
     weighted_sum(branches[..branches.size - 1]),
@@ -44,44 +68,31 @@ spec fn weighted_sum(branches: [Branch]) -> Exactly {
   )
 }
 
-// The branch keeps its cost, and is worth what it leads to, less that cost.
-spec fn is_charged_once(drawn: sketch.Branch, branch: Branch) -> Bool {
-  cost = if drawn.cost is some(amount) { amount.exactly() } else { whole_number(0) }
-  after = match branch.to {
-    :payoff(amount) => amount.exactly()
-    :fork(fork) => fork.value.exactly()
-  }
-
-  branch.cost == drawn.cost and branch.value.exactly() == minus(after, cost)
+pub spec fn is_distribution(branches: [Branch]) -> Bool {
+  odds.total(branches.map(branch => branch.probability)) == whole_number(1)
+    and every branch in branches { not is_less(branch.probability.exactly(), whole_number(0)) }
 }
 
-spec fn has_right_odds(drawn: [sketch.Branch], branches: [Branch]) -> Bool {
-  drawn.size == branches.size
-    and odds.total(branches.map(branch => branch.probability)) == whole_number(1)
-    and every at, branch in branches {
-      not is_less(branch.probability.exactly(), whole_number(0))
-        and (drawn[at].probability is none or drawn[at].probability == branch.probability)
+// The second tree has the shape, the names and the figures of the first. Its types' claims say that
+// its values are right for those figures.
+spec fn is_worked_back(drawn: sketch.Fork, fork: Fork) -> Bool {
+  (fork.kind, fork.name, fork.branches.size) == (drawn.kind, drawn.name, drawn.branches.size)
+    and every at, branch in drawn.branches {
+      is_branch_worked_back(branch, fork.branches[at])
+        and (drawn.kind is :choice or keeps_probability(branch, fork.branches[at]))
     }
 }
 
-spec fn has_right_value(drawn: sketch.Fork, fork: Fork) -> Bool {
-  match drawn.kind {
-    :choice => is_highest(fork.value, fork.branches)
-    :chance => has_right_odds(drawn.branches, fork.branches)
-      and fork.value.exactly() == weighted_sum(fork.branches)
+spec fn keeps_probability(drawn: sketch.Branch, branch: Branch) -> Bool {
+  if drawn.probability is some(written) {
+    branch.probability == written
+  } else {
+    branch.is_filled_in
   }
 }
 
-// The two trees have the same shape and payoffs, and every value in the second one is right.
-spec fn is_worked_back(drawn: sketch.Fork, fork: Fork) -> Bool {
-  fork.kind == drawn.kind
-    and fork.branches.size == drawn.branches.size
-    and has_right_value(drawn, fork)
-    and every at, branch in drawn.branches { is_branch_worked_back(branch, fork.branches[at]) }
-}
-
 spec fn is_branch_worked_back(drawn: sketch.Branch, branch: Branch) -> Bool {
-  is_charged_once(drawn, branch) and match drawn.to {
+  (branch.id, branch.name, branch.cost) == (drawn.id, drawn.name, drawn.cost) and match drawn.to {
     :payoff(amount) => branch.to is :payoff(kept) and kept == amount
     :fork(next) => branch.to is :fork(worked) and is_worked_back(next, worked)
   }
@@ -98,10 +109,12 @@ spec fn are_all_acceptable(drawn: sketch.Fork) -> Bool {
 }
 
 // The claim doesn't mention where the option is in the list, so the order can't matter.
-pub proof fn marks_the_unbeaten(drawn: sketch.Fork, fork: Fork, option: Branch) {
-  require is_worked_back(drawn, fork), fork.kind is :choice, fork.branches.has(option)
+pub proof fn marks_the_unbeaten(fork: Fork, option: Branch) {
+  require fork.branches.has(option)
   claim fork.is_best(option)
-    == every other in fork.branches { not is_less(option.value.exactly(), other.value.exactly()) }
+    == (fork.kind is :choice and every other in fork.branches {
+      not is_less(option.value.exactly(), other.value.exactly())
+    })
 }
 
 fn highest_value(branches: [Branch]) -> Fraction {
@@ -142,6 +155,8 @@ fn work_back_branch(drawn: sketch.Branch, kind: Kind, probability: Fraction) -> 
     is_branch_worked_back(drawn, result) and result.probability == probability
   }
 
+  claim if succeeds and kind is :chance and drawn.probability is none { result.is_filled_in }
+
   to: Node = match drawn.to {
     :payoff(amount) => :payoff(amount)
     :fork(next) => :fork(work_back(next))
@@ -163,6 +178,10 @@ pub fn work_back(drawn: sketch.Fork) -> Fork {
     invariant branches.size == at
     invariant every i in 0..at { is_branch_worked_back(drawn.branches[i], branches[i]) }
     invariant every i in 0..at { branches[i].probability == shares[i] }
+    invariant every i in 0..at {
+      drawn.kind is :choice or keeps_probability(drawn.branches[i], branches[i])
+    }
+
     invariant every done in drawn.branches[..at] {
       if done.to is :fork(next) { are_all_acceptable(next) }
     }
