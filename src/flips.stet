@@ -6,8 +6,8 @@
 import ./fraction { Fraction, whole }
 import ./rollback { Branch, Fork }
 import ./sketch { BranchId }
+import ./what_if { Estimate }
 
-pub type Estimate = probability | cost | payoff
 pub type Direction = rise | fall
 
 // The options that a flip is in favor of.

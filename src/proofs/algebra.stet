@@ -128,3 +128,128 @@ pub proof fn difference_shows_order(a: Exactly, b: Exactly) {
   cross_multiply(x.sub(y), whole_number(0).unreduced())
   cross_multiply(x, y)
 }
+
+pub proof fn plus_zero(a: Exactly) {
+  claim plus(a, whole_number(0)) == a, minus(a, a) == whole_number(0)
+
+  cross_multiply(a.unreduced().add(whole_number(0).unreduced()), a.unreduced())
+  difference_shows_order(a, a)
+}
+
+pub proof fn times_zero_and_one(a: Exactly) {
+  claim times(whole_number(0), a) == whole_number(0), times(whole_number(1), a) == a
+
+  cross_multiply(whole_number(0).unreduced().mul(a.unreduced()), whole_number(0).unreduced())
+  cross_multiply(whole_number(1).unreduced().mul(a.unreduced()), a.unreduced())
+}
+
+pub proof fn times_commutes(a: Exactly, b: Exactly) { claim times(a, b) == times(b, a) }
+
+pub proof fn times_associates(a: Exactly, b: Exactly, c: Exactly) {
+  claim times(times(a, b), c) == times(a, times(b, c))
+
+  (x, y, z) = (a.unreduced(), b.unreduced(), c.unreduced())
+  cross_multiply(x.mul(y).mul(z), x.mul(y.mul(z)))
+}
+
+pub proof fn times_distributes(k: Exactly, a: Exactly, b: Exactly) {
+  claim times(k, plus(a, b)) == plus(times(k, a), times(k, b))
+
+  (x, y, z) = (a.unreduced(), b.unreduced(), k.unreduced())
+  cross_multiply(z.mul(x.add(y)), z.mul(x).add(z.mul(y)))
+}
+
+pub proof fn times_distributes_over_minus(k: Exactly, a: Exactly, b: Exactly) {
+  claim times(k, minus(a, b)) == minus(times(k, a), times(k, b))
+
+  minus_undoes_plus(a, b)
+  times_distributes(k, minus(a, b), b)
+  minus_undoes_plus(times(k, minus(a, b)), times(k, b))
+}
+
+pub proof fn plus_keeps_order(a: Exactly, b: Exactly, c: Exactly) {
+  claim is_less(plus(a, c), plus(b, c)) == is_less(a, b)
+
+  minus_undoes_plus(a, b)
+  plus_associates(minus(a, b), b, c)
+  minus_undoes_plus(minus(a, b), plus(b, c))
+  difference_shows_order(a, b)
+  difference_shows_order(plus(a, c), plus(b, c))
+}
+
+proof fn sign_of_product(k: Exactly, a: Exactly) {
+  claim (times(k, a).top < 0) == (k.top < 0 and a.top > 0 or k.top > 0 and a.top < 0)
+
+  prove (times(k, a).top < 0) == (k.top * a.top < 0)
+}
+
+pub proof fn times_keeps_or_reverses_order(k: Exactly, a: Exactly, b: Exactly) {
+  require k != whole_number(0)
+  claim is_less(times(k, a), times(k, b))
+    == if is_less(k, whole_number(0)) { is_less(b, a) } else { is_less(a, b) }
+
+  times_distributes_over_minus(k, a, b)
+  difference_shows_order(times(k, a), times(k, b))
+  difference_shows_order(a, b)
+  sign_of_product(k, minus(a, b))
+  sign_is_on_top(k)
+  sign_is_on_top(minus(a, b))
+  sign_is_on_top(times(k, minus(a, b)))
+}
+
+// A straight line through `start` at 0.
+pub spec fn line(start: Exactly, slope: Exactly, at: Exactly) -> Exactly {
+  plus(times(slope, at), start)
+}
+
+pub proof fn line_keeps_or_reverses_order(start: Exactly, slope: Exactly, a: Exactly, b: Exactly) {
+  require slope != whole_number(0)
+  claim is_less(line(start, slope, a), line(start, slope, b))
+    == if is_less(slope, whole_number(0)) { is_less(b, a) } else { is_less(a, b) }
+
+  plus_keeps_order(times(slope, a), times(slope, b), start)
+  times_keeps_or_reverses_order(slope, a, b)
+}
+
+pub proof fn line_is_solved(start: Exactly, slope: Exactly, now: Exactly, target: Exactly) {
+  require slope != whole_number(0)
+  claim line(start, slope, plus(now, over(minus(target, line(start, slope, now)), slope))) == target
+
+  gap = minus(target, line(start, slope, now))
+  times_distributes(slope, now, over(gap, slope))
+  times_commutes(slope, over(gap, slope))
+  last_terms_swap(times(slope, now), gap, start)
+  plus_commutes(line(start, slope, now), gap)
+  minus_undoes_plus(target, line(start, slope, now))
+}
+
+pub proof fn blend_is_a_line(a: Exactly, b: Exactly, share: Exactly) {
+  claim plus(times(minus(whole_number(1), share), a), times(share, b))
+    == line(a, minus(b, a), share)
+
+  rest = minus(whole_number(1), share)
+  minus_undoes_plus(b, a)
+  minus_undoes_plus(whole_number(1), share)
+  times_distributes(share, minus(b, a), a)
+  times_distributes(a, rest, share)
+  times_commutes(a, rest)
+  times_commutes(a, share)
+  times_commutes(a, whole_number(1))
+  times_commutes(share, minus(b, a))
+  times_zero_and_one(a)
+  plus_commutes(times(rest, a), times(share, minus(b, a)))
+  plus_associates(times(rest, a), times(share, minus(b, a)), times(share, a))
+  plus_associates(times(share, minus(b, a)), times(rest, a), times(share, a))
+}
+
+pub proof fn adding_never_lowers(a: Exactly, b: Exactly) {
+  require not is_less(b, whole_number(0))
+  claim plus(a, b) == plus(b, a), is_less(a, plus(a, b)) == (b != whole_number(0))
+  claim not is_less(plus(a, b), a)
+
+  plus_commutes(a, b)
+  plus_commutes(a, whole_number(0))
+  plus_zero(a)
+  plus_keeps_order(whole_number(0), b, a)
+  plus_keeps_order(b, whole_number(0), a)
+}
