@@ -78,6 +78,7 @@ fn expect_favored(decision: sketch.Fork, flip: Flip, before: [Bool], after: [Boo
   for at, option in decision.branches {
     match flip.favored {
       :option(id) => if option.id == id { expect after[at] }
+      :leader_of_tie(id) => expect after[at] == (before[at] and option.id == id)
       :rest_of_tie(id) => expect after[at] == (before[at] and option.id != id)
       :runners_up => expect after[at] == (values.count(other => values[at].is_below(other)) <= 1)
     }

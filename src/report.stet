@@ -88,7 +88,7 @@ fn Report.add_flips(edit self, decision: Fork, best: [Branch], runners_up: [Bran
   var rows: List<List<Text>> = [["Estimate", "Now", "Flips at", "Move", "In favor of"]]
   for flip in found {
     favored = match flip.favored {
-      :option(id) => @labels[id]
+      :option(id) | :leader_of_tie(id) => @labels[id]
       :runners_up => @names(runners_up)
       :rest_of_tie(id) if best is [a, b] => @labels[if a.id == id { b.id } else { a.id }]
       :rest_of_tie(_) => "the rest of the tie"

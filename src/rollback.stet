@@ -41,7 +41,13 @@ pub fn Node.value(self) -> Fraction {
 
 // Whether this one of the fork's branches is marked.
 pub fn Fork.is_best(self, branch: Branch) -> Bool {
+  claim result == @marks(branch)
+
   @kind is :choice and not branch.value.is_below(@value)
+}
+
+pub spec fn Fork.marks(self, branch: Branch) -> Bool {
+  @kind is :choice and not is_less(branch.value.exactly(), @value.exactly())
 }
 
 pub spec fn worth(node: Node) -> Exactly {

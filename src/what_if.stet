@@ -99,3 +99,17 @@ pub spec fn worth_if(fork: Fork, change: Change) -> Exactly {
     :chance => weighted(shares_if(fork, change), values)
   }
 }
+
+// Whether no other option would be worth more.
+pub spec fn is_best_if(decision: Fork, option: Branch, change: Change) -> Bool {
+  every other in decision.branches {
+    not is_less(value_if(option, change), value_if(other, change))
+  }
+}
+
+// Whether some option would gain its mark or lose it.
+pub spec fn changes_choice(decision: Fork, change: Change) -> Bool {
+  any option in decision.branches {
+    is_best_if(decision, option, change) != decision.marks(option)
+  }
+}

@@ -253,3 +253,16 @@ pub proof fn adding_never_lowers(a: Exactly, b: Exactly) {
   plus_keeps_order(whole_number(0), b, a)
   plus_keeps_order(b, whole_number(0), a)
 }
+
+pub proof fn terms_change_sides(a: Exactly, b: Exactly, c: Exactly) {
+  claim is_less(minus(a, b), c) == is_less(a, plus(c, b)), (minus(a, b) == c) == (a == plus(c, b))
+  claim is_less(minus(a, b), c) == is_less(minus(a, c), b), (minus(a, b) == c) == (minus(a, c) == b)
+
+  minus_undoes_plus(a, b)
+  minus_undoes_plus(a, c)
+  minus_undoes_plus(c, b)
+  minus_undoes_plus(b, c)
+  plus_commutes(b, c)
+  plus_keeps_order(minus(a, b), c, b)
+  plus_keeps_order(minus(a, c), b, c)
+}

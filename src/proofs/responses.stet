@@ -142,7 +142,7 @@ pub proof fn others_are_unaffected(fork: Fork, change: Change) {
   }
 }
 
-proof fn event_is_a_line(event: Fork, at: Int) {
+pub proof fn event_is_a_line(event: Fork, at: Int) {
   require event.kind is :chance, 0 <= at < event.branches.size
   claim event.value.exactly() == exact.line(
     others_part(event, at),
