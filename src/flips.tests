@@ -1,5 +1,5 @@
 // The flips are checked by moving the estimate in the sketch, and asking the model what's best.
-import ./helpers { generated_tree, model_marks, model_probability, model_value, ratio }
+import ./helpers { deep_tree, generated_tree, model_marks, model_probability, model_value, ratio }
 import ./sketch
 
 type Move { branch: BranchId, estimate: Estimate, direction: Direction, now: Fraction }
@@ -64,13 +64,13 @@ fn farthest(move: Move) -> Fraction {
   match (move.estimate, move.direction) {
     (:probability, :rise) => whole(1)
     (:probability | :cost, :fall) => whole(0)
-    (:payoff, :fall) => whole(-1_000_000)
-    (_, :rise) => whole(1_000_000)
+    (:payoff, :fall) => whole(-1_000_000_000_000)
+    (_, :rise) => whole(1_000_000_000_000)
   }
 }
 
 fn just_beside(point: Fraction, direction: Direction) -> Fraction {
-  point.add(ratio(if direction is :rise { 1 } else { -1 }, 1_000_000_000_000))
+  point.add(ratio(if direction is :rise { 1 } else { -1 }, 1_000_000_000_000_000_000))
 }
 
 fn expect_favored(decision: sketch.Fork, flip: Flip, before: [Bool], after: [Bool]) {
@@ -136,4 +136,26 @@ test "a choice holds up to each flip and changes there, and no other move change
     drawn = generated_tree(u32(seed))
     if drawn.kind is :choice { expect_all_flips(drawn) }
   }
+}
+
+// How many forks are on the way to this branch.
+fn depth_of(fork: sketch.Fork, id: BranchId) -> Int {
+  holder = fork.branches.last_where(branch => branch.id <= id) else panic("ids count up")
+  if holder.id != id and holder.to is :fork(next) { 1 + depth_of(next, id) } else { 1 }
+}
+
+test "the same holds with up to nine forks on a path" {
+  set_time_limit(120s)
+  var deep_flips = Set<(Estimate, Direction)>()
+  for seed in 0..1500 {
+    drawn = deep_tree(u32(seed))
+    if drawn.kind is not :choice { continue }
+    expect_all_flips(drawn)
+    for flip in find(rollback.work_back(drawn)) {
+      if depth_of(drawn, flip.branch) >= 7 { deep_flips.add((flip.estimate, flip.direction)) }
+    }
+  }
+
+  // Every kind of estimate was seen to flip both ways, far from the root.
+  expect deep_flips.size == 6
 }

@@ -25,12 +25,17 @@ pub fn fork(kind: Kind, take branches: List<Branch>, name: Str = "") -> Fork {
 const names: List<Text> = ["", "Win", "Win", "Bid $5 (low)", "Plan 2", "契約 - café"]
 
 // The numbers are small, so that ties, and probabilities of 0 and 1, are common.
-fn random_fork(edit dice: random.Rng, levels: Int) -> Fork {
-  kind: Kind = if dice.below(2) == 0 { :choice } else { :chance }
+fn random_fork(edit dice: random.Rng, levels: Int, is_narrow: Bool) -> Fork {
+  // A later choice often hides what follows it, so a narrow tree has fewer of them.
+  kind: Kind = if dice.below(if is_narrow { 3 } else { 2 }) == 0 { :choice } else { :chance }
   count = [2, 2, 3, 1][dice.below(4)]
   var weights = List<Int>()
   for _ in 0..count { weights.push(dice.below(4)) }
   if weights.sum() == 0 { weights.fill(1) }
+
+  // The long path is a likely one, or little at its far end would matter.
+  spine = if is_narrow { some(dice.below(count)) } else { none }
+  if spine is some(at) { weights[at] *= 8 }
 
   left_blank = dice.below(count + 1)
   var branches = List<Branch>()
@@ -43,8 +48,8 @@ fn random_fork(edit dice: random.Rng, levels: Int) -> Fork {
 
     cost = if dice.below(2) == 0 { none } else { some(dice.below(4)) }
     name = names[dice.below(names.size)]
-    to: Node = if levels > 1 and dice.below(3) > 0 {
-      :fork(random_fork(edit dice, levels - 1))
+    to: Node = if levels > 1 and (if is_narrow { at == spine } else { dice.below(3) > 0 }) {
+      :fork(random_fork(edit dice, levels - 1, is_narrow))
     } else {
       pays(dice.below(7) - 2)
     }
@@ -58,7 +63,23 @@ fn random_fork(edit dice: random.Rng, levels: Int) -> Fork {
 // Makes a tree with no rejected event, and up to three forks on a path.
 pub fn generated_tree(seed: u32) -> Fork {
   var dice = random.new(seed)
-  var root = random_fork(edit dice, 3), count: Size = 0
+  numbered(random_fork(edit dice, 3, is_narrow: false))
+}
+
+// The same, with four to nine forks, all on one path, which keeps the model quick.
+pub fn deep_tree(seed: u32) -> Fork {
+  var dice = random.new(seed)
+  levels = 4 + dice.below(6)
+  numbered(random_fork(edit dice, levels, is_narrow: true))
+}
+
+// Makes a tree of either sort.
+pub fn any_tree(seed: u32, is_deep: Bool) -> Fork {
+  if is_deep { deep_tree(seed) } else { generated_tree(seed) }
+}
+
+fn numbered(take root: Fork) -> Fork {
+  var count: Size = 0
   number_branches(edit root, edit count)
   root
 }

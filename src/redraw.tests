@@ -1,4 +1,4 @@
-import ./helpers { branch, fork, generated_tree, pays, ratio }
+import ./helpers { any_tree, branch, fork, pays, ratio }
 import ./reader
 import ./sketch
 
@@ -37,10 +37,11 @@ fn expect_same(read: sketch.Fork, drawn: sketch.Fork) {
 
 test "a redrawn tree reads back as the tree that was drawn" (
   seed: u32,
+  is_deep: Bool,
   style: Style,
   has_currency: Bool,
 ) {
-  drawn = generated_tree(seed)
+  drawn = any_tree(seed, is_deep)
   currency = if has_currency { "€" } else { "" }
   trees = reader.read_trees(drawing(rollback.work_back(drawn), currency, style))
   expect trees.size == 1 and trees[0].currency == currency

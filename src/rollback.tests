@@ -1,4 +1,4 @@
-import ./helpers { branch, fork, generated_tree, model_marks, model_value, pays, ratio }
+import ./helpers { any_tree, branch, fork, model_marks, model_value, pays, ratio }
 
 fn marks(decision: Fork) -> List<Bool> { decision.branches.map(option => decision.is_best(option)) }
 
@@ -42,8 +42,11 @@ fn expect_model(drawn: sketch.Fork, worked: Fork) {
   }
 }
 
-test "each branch is worth what its best plan pays, over all of its paths" (seed: u32) {
-  drawn = generated_tree(seed)
+test "each branch is worth what its best plan pays, over all of its paths" (
+  seed: u32,
+  is_deep: Bool,
+) {
+  drawn = any_tree(seed, is_deep)
   expect rejected_events(drawn).is_empty()
   expect_model(drawn, work_back(drawn))
 }
