@@ -5,6 +5,9 @@
   whether they were written or filled in. If they're all 0, they share equally.
 - **Does a rejected event stop the whole tree?** Yes, since nothing to its left has a value. Every
   rejected event is named, and the other trees in the file are still worked out.
+- **Is `70% (filled in)` worked out again when the output is read back?** No, it counts as written,
+  since nothing shows whether it or a sibling was edited. So after an edit to either one, the event is
+  rejected until they add up again, or one is replaced with `?`.
 - **Whose is a bare number that's below one branch and above another?** It's the lower branch's
   probability if it's from 0 to 1, that branch leaves a circle, and it has no other probability.
   Otherwise it's the upper branch's cost. A `%`, a currency sign or the word `cost` settles it.
@@ -37,8 +40,8 @@
 - Commas group thousands, and `k`, `M` and `B` multiply, in either case. A tree may use one of the
   signs `$ € £ ¥ ₹`, which is then shown on all of its amounts.
 - Text to the left of a root is its name.
-- `worth …` and `… (filled in)` are skipped when they're read, and worked out again. To keep a
-  filled-in probability or change it, delete `(filled in)`. Comments aren't copied to the output.
+- `worth …` above a branch is skipped when it's read, and worked out again. Comments aren't copied to
+  the output.
 - Every square is marked and reported, even one that the best plan never reaches.
 - A probability only moves between 0 and 1, and a cost no lower than 0. A cost that wasn't drawn isn't
   an estimate.

@@ -46,7 +46,8 @@ It gives:
 
 Each row of the table moves one estimate and holds the rest. At its flip point the options are level.
 An estimate that isn't listed can't change that choice on its own. A `~` marks a number that's rounded
-for display. The output is itself a drawing, so you can edit it and run it again.
+for display. The output is itself a drawing, so you can edit it and run it again. If you change a
+probability there, replace the filled-in one with `?`.
 
 The exit code is 1 for a mistake in the drawing or a rejected event, which are reported by line and
 column. It's 2 for a wrong option or unreadable input, and 3 if output was lost.

@@ -1,24 +1,24 @@
 // Turns the text of a drawing into everything that the command has to say about it.
 import ./figures
-import ./odds { Rejection }
 import ./reader
 import ./redraw { Style }
 import ./report
-import ./rollback
+import ./rollback { RejectedEvent }
 import ./sketch { Problem }
 
 // A tree with a rejected event adds problems and no output, and doesn't affect the other trees.
 pub data Answer { output: Text, problems: List<Problem> }
 
-fn rejection_message(reason: Rejection) -> Text {
-  why = match reason {
+fn rejection_message(event: RejectedEvent) -> Text {
+  why = match event.reason {
     :negative => "a probability is below 0"
     :several_missing => "more than one probability is missing"
     :wrong_total(total) =>
       "its probabilities add up to {figures.exact_probability(total)}, not 100%"
   }
 
-  "this chance event is rejected: {why}"
+  hint = if event.has_filled_in { " (to have one filled in again, replace it with ?)" } else { "" }
+  "this chance event is rejected: {why}{hint}"
 }
 
 pub fn of(text: Str, style: Style) -> Answer {
@@ -30,7 +30,7 @@ pub fn of(text: Str, style: Style) -> Answer {
   for tree in trees {
     root = rollback.work_back(tree.root) catch _ {
       for event in rollback.rejected_events(tree.root) {
-        problems.push(Problem { place: event.place, message: rejection_message(event.reason) })
+        problems.push(Problem { place: event.place, message: rejection_message(event) })
       }
 
       continue

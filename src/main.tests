@@ -56,6 +56,26 @@ test "the output can be read again, from standard input" with scenarios {
   })
 }
 
+test "a filled-in probability that's edited in the output is never overruled" with scenarios {
+  with_tool(() => {
+    edited = deal_answer.replace("70% (filled in)", "50% (filled in)")
+    expect run_command("", input: edited) == refusal(
+      1,
+      "line 3, column 34: this chance event is rejected: its probabilities add up to 80%, not 100% (to have one filled in again, replace it with ?)",
+    )
+
+    even_odds = run_command("", input: deal.replace("30%", "50%"))
+    expect even_odds.exit_code == 0
+    expect run_command("", input: edited.replace("30%  worth", "50%  worth")) == even_odds
+    expect run_command(
+      "",
+      input: deal_answer
+        .replace("30%  worth", "50%  worth")
+        .replace("70% (filled in)", "?              "),
+    ) == even_odds
+  })
+}
+
 test "each rejected event is named, and the other trees are still worked out" with scenarios {
   with_tool(() => {
     result = run_command("", input: "{two_rejected_events}\n\n{deal}")

@@ -13,6 +13,8 @@ pub const filled_in_suffix = " (filled in)"
 pub type Note =
   | cost(Figure)
   | probability(Fraction)
+  // a probability that an earlier run filled in, and that may have been edited
+  | filled_in(Fraction)
   | name(Text)
   | probability_or_cost(Figure)  // a bare number from 0 to 1, between two branches
 
@@ -31,12 +33,11 @@ pub table Misfit        | message: Str {
   name_or_cost          | "this could be a name or the upper branch's cost: add a blank row"
 }
 
-// What an earlier run wrote is skipped, so that a redrawn tree can be edited and read again.
+// The value that an earlier run wrote is skipped, so that a redrawn tree can be read again.
 fn is_result(phrase: Str) -> Bool {
-  value =
-    phrase.strip_prefix(value_prefix).map(rest => rest.trim_suffix(best_suffix).trim_prefix("~"))
-  (value else phrase.strip_suffix(filled_in_suffix)) is some(text)
-    and figures.parse(text) is not none
+  value = phrase.strip_prefix(value_prefix) else return false
+  figures.parse(value.trim_suffix(best_suffix).trim_prefix("~")) is some(figure)
+    and figure.form is not :share
 }
 
 // Reads a figure that may be in parentheses, and may have a label that says what it is.
@@ -86,6 +87,16 @@ fn place_figure(take figure: Figure, neighbors: Neighbors) -> Note {
   }
 }
 
+// Nothing shows whether this number or one of its siblings was edited, so it has to be kept.
+fn place_filled_in(number: Str, neighbors: Neighbors) -> List<Note> {
+  if number == "" or number == "?" { return [] }
+  figure = parse_word(number) else fail Misfit.not_a_figure
+  under = neighbors.under else fail Misfit.probability_below
+  if under is :choice { fail Misfit.probability_of_option }
+  if not is_probability(figure) { fail Misfit.not_a_probability }
+  [:filled_in(figure.value)]
+}
+
 // Among words, a whole number is part of the name, as in "Tier 1".
 fn probability_among_words(word: Str) -> Fraction? {
   figure = try parse_word(word)
@@ -125,9 +136,13 @@ fn place_words(words: [Str], neighbors: Neighbors) -> List<Note> {
 
 pub fn read(phrase: Str, neighbors: Neighbors) -> List<Note> {
   if not neighbors.has_over and neighbors.under is none { fail Misfit.unattached }
-  if phrase == "?" or is_result(phrase) { return [] }
+  if phrase == "?" or neighbors.under is not none and is_result(phrase) { return [] }
 
   text = phrase.replace("p = ", "p=").replace("P = ", "P=").replace(" %", "%")
+  if text.strip_suffix(filled_in_suffix.trim()) is some(number) {
+    return place_filled_in(number.trim(), neighbors)
+  }
+
   if parse_word(text) is some(figure) { return [place_figure(figure, neighbors)] }
   place_words(text.words().list(), neighbors)
 }

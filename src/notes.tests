@@ -32,8 +32,26 @@ test "a name is above its branch" {
   expect read("worth a try", above_option) == [:name("worth a try")]
 }
 
-test "what an earlier run worked out is skipped" {
-  expect read(each("worth ~-$3.33", "worth 5 (best)", "2/3 (filled in)", "?"), above_outcome) == []
+test "a value that an earlier run worked out is skipped" {
+  expect read(each("worth ~-$3.33", "worth 5 (best)", "?"), above_outcome) == []
+}
+
+test "a figure that no run would have written there isn't skipped" {
+  expect read("worth 500", below_branch) fails Misfit.not_a_cost
+  expect read("worth 25%", above_outcome) == [:probability(ratio(1, 4)), :name("worth")]
+}
+
+test "a probability that was filled in is kept, unless it's been taken out" {
+  expect read("2/3 (filled in)", above_outcome) == [:filled_in(ratio(2, 3))]
+  expect read("0.5 (filled in)", between_outcomes) == [:filled_in(ratio(1, 2))]
+  expect read(each("? (filled in)", "(filled in)"), above_outcome) == []
+  expect read(
+    each("50 (filled in)", "$1 (filled in)"),
+    between_outcomes,
+  ) fails Misfit.not_a_probability
+  expect read("5O% (filled in)", above_outcome) fails Misfit.not_a_figure
+  expect read("50% (filled in)", above_option) fails Misfit.probability_of_option
+  expect read("50% (filled in)", below_branch) fails Misfit.probability_below
 }
 
 expect read("5", Neighbors { has_over: false, under: none }) fails Misfit.unattached

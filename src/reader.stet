@@ -14,6 +14,7 @@ pub data Unreadable { problems: List<Problem> }
 type Attached {
   name: (Text, Span)? = none,
   probability: Fraction? = none,
+  was_filled_in: Bool = false,
   cost: (Figure, Span)? = none,
 }
 
@@ -81,12 +82,13 @@ fn attach(edit branches: [Attached], note: Note, position: Position) {
 
       branch.cost = (figure, span)
     }
-    :probability(value) => {
+    :probability(value) | :filled_in(value) => {
       if branch.probability is not none {
         fail span.problem("the branch below this already has a probability")
       }
 
       branch.probability = value
+      branch.was_filled_in = note is :filled_in(_)
     }
     :name(name) => {
       if branch.name is not none { fail span.problem(second_name) }
@@ -158,7 +160,14 @@ fn assemble(fork: trace.Fork, attached: [Attached], edit currency: Text) -> sket
     }
 
     name = written.name?.0 else branch.name
-    branches.push(sketch.Branch { id: branch.id, name, probability: written.probability, cost, to })
+    branches.push(sketch.Branch {
+      id: branch.id,
+      name,
+      probability: written.probability,
+      was_filled_in: written.was_filled_in,
+      cost,
+      to,
+    })
   }
 
   sketch.Fork {

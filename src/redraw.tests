@@ -1,4 +1,4 @@
-import ./helpers { any_tree, branch, fork, pays, ratio }
+import ./helpers { any_tree, branch, fork, model_probability, pays, ratio }
 import ./reader
 import ./sketch
 
@@ -26,8 +26,15 @@ fn expect_same(read: sketch.Fork, drawn: sketch.Fork) {
   expect (read.kind, read.name, read.branches.size) == (drawn.kind, drawn.name, drawn.branches.size)
   for at, original in drawn.branches {
     again = read.branches[at]
-    expect (again.name, again.probability, again.cost)
-      == (original.name, original.probability, original.cost)
+    is_missing = drawn.kind is :chance and original.probability is none
+    probability = if is_missing {
+      some(model_probability(drawn, original))
+    } else {
+      original.probability
+    }
+
+    expect (again.name, again.probability, again.was_filled_in, again.cost)
+      == (original.name, probability, is_missing, original.cost)
     match (again.to, original.to) {
       (:fork(read_next), :fork(drawn_next)) => expect_same(read_next, drawn_next)
       else => expect again.to == original.to

@@ -30,7 +30,7 @@ pub type Branch {
   // It's worth what it leads to, less its own cost, once.
   claim @value.exactly() == minus(worth(@to), charge(@cost))
 
-pub data RejectedEvent { place: Place, reason: odds.Rejection }
+pub data RejectedEvent { place: Place, reason: odds.Rejection, has_filled_in: Bool }
 
 pub fn Node.value(self) -> Fraction {
   match self {
@@ -169,7 +169,7 @@ fn work_back_branch(drawn: sketch.Branch, kind: Kind, probability: Fraction) -> 
   }
 
   value = to.value().sub(drawn.cost else whole(0))
-  is_filled_in = kind is :chance and drawn.probability is none
+  is_filled_in = kind is :chance and (drawn.probability is none or drawn.was_filled_in)
   Branch { id: drawn.id, name: drawn.name, probability, is_filled_in, cost: drawn.cost, to, value }
 }
 
@@ -209,7 +209,8 @@ pub fn rejected_events(drawn: sketch.Fork) -> List<RejectedEvent> {
 
   var rejected = List<RejectedEvent>()
   _ = probabilities(drawn) catch reason {
-    rejected.push(RejectedEvent { place: drawn.place, reason })
+    has_filled_in = drawn.branches.any(branch => branch.was_filled_in)
+    rejected.push(RejectedEvent { place: drawn.place, reason, has_filled_in })
   }
 
   for branch in drawn.branches {

@@ -16,7 +16,15 @@ pub data Fork { kind: Kind, name: Text, place: Place, branches: List<Branch> }
 
 // No two branches of a tree have the same id.
 pub type BranchId = Size
-pub data Branch { id: BranchId, name: Text, probability: Fraction?, cost: Fraction?, to: Node }
+
+pub data Branch {
+  id: BranchId,
+  name: Text,
+  probability: Fraction?,
+  was_filled_in: Bool = false,  // An earlier run labeled the probability so.
+  cost: Fraction?,
+  to: Node,
+}
 
 // The currency is empty if no amount has a sign.
 pub data Tree { root: Fork, currency: Text }
