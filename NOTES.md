@@ -34,6 +34,8 @@
   branch.
 - A number in a name is just part of the name, as in `Bid $500`. The exception is a percentage, a
   fraction or a decimal up to 1 among the words above a circle's branch, which is its probability.
+- A probability isn't filled in if the branch's name, or that of the shape it leads to, might hold one,
+  as in `-- Lose 50% --`. That's reported, unless there's a `?` above the line.
 - Words between two branches name the lower one. If they hold any other number they're refused, since
   it could be the upper one's cost.
 - A cost can't be negative, and a payoff can't touch its line, since either sign could be meant.

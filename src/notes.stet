@@ -15,6 +15,7 @@ pub type Note =
   | probability(Fraction)
   // a probability that an earlier run filled in, and that may have been edited
   | filled_in(Fraction)
+  | left_out  // a ? in place of a probability
   | name(Text)
   | probability_or_cost(Figure)  // a bare number from 0 to 1, between two branches
 
@@ -89,7 +90,7 @@ fn place_figure(take figure: Figure, neighbors: Neighbors) -> Note {
 
 // Nothing shows whether this number or one of its siblings was edited, so it has to be kept.
 fn place_filled_in(number: Str, neighbors: Neighbors) -> List<Note> {
-  if number == "" or number == "?" { return [] }
+  if number == "" or number == "?" { return read("?", neighbors) }
   figure = parse_word(number) else fail Misfit.not_a_figure
   under = neighbors.under else fail Misfit.probability_below
   if under is :choice { fail Misfit.probability_of_option }
@@ -105,6 +106,27 @@ fn probability_among_words(word: Str) -> Fraction? {
   } else {
     none
   }
+}
+
+// Whether a name has something in it that could have been meant as a probability, even a mistyped
+// one. It errs toward yes.
+pub fn hints_at_probability(name: Str) -> Bool {
+  lower = name.lower_ascii()
+  if ["%", "％", "percent", "per cent"].any(sign => lower.contains(sign)) { return true }
+  lower.replace(" =", "=").words().any(word => {
+    if parse_word(word)?.form == :amount { return false }
+    word.trim_prefix("(").starts_with("p=") or numbers_in(word).any(is_part_of_one)
+  })
+}
+
+fn numbers_in(word: Str) -> List<Text> {
+  runs = word.bytes.split_where(byte => not byte.is_digit() and not ".,/".has(byte))
+  runs.map(run => Text(run.utf8_lossy().trim_end_chars(ascii_set(".,/"))))
+}
+
+// As in 0.5, 0,5 or 1/2, but not a whole number.
+fn is_part_of_one(number: Str) -> Bool {
+  number.starts_with("0,") or probability_among_words(number) is not none
 }
 
 // Takes text with a digit in it. It's no name if it's one word such as 3O%, or has no letters.
@@ -136,7 +158,11 @@ fn place_words(words: [Str], neighbors: Neighbors) -> List<Note> {
 
 pub fn read(phrase: Str, neighbors: Neighbors) -> List<Note> {
   if not neighbors.has_over and neighbors.under is none { fail Misfit.unattached }
-  if phrase == "?" or neighbors.under is not none and is_result(phrase) { return [] }
+  if phrase == "?" {
+    return if neighbors.under == :chance { [:left_out] } else { [] }
+  }
+
+  if neighbors.under is not none and is_result(phrase) { return [] }
 
   text = phrase.replace("p = ", "p=").replace("P = ", "P=").replace(" %", "%")
   if text.strip_suffix(filled_in_suffix.trim()) is some(number) {

@@ -33,7 +33,7 @@ test "a name is above its branch" {
 }
 
 test "a value that an earlier run worked out is skipped" {
-  expect read(each("worth ~-$3.33", "worth 5 (best)", "?"), above_outcome) == []
+  expect read(each("worth ~-$3.33", "worth 5 (best)"), above_outcome) == []
 }
 
 test "a figure that no run would have written there isn't skipped" {
@@ -44,7 +44,7 @@ test "a figure that no run would have written there isn't skipped" {
 test "a probability that was filled in is kept, unless it's been taken out" {
   expect read("2/3 (filled in)", above_outcome) == [:filled_in(ratio(2, 3))]
   expect read("0.5 (filled in)", between_outcomes) == [:filled_in(ratio(1, 2))]
-  expect read(each("? (filled in)", "(filled in)"), above_outcome) == []
+  expect read(each("?", "? (filled in)", "(filled in)"), above_outcome) == [:left_out]
   expect read(
     each("50 (filled in)", "$1 (filled in)"),
     between_outcomes,
@@ -68,3 +68,14 @@ expect read("30%", between_options) fails Misfit.probability_of_option
 expect read("30", above_outcome) fails Misfit.not_a_probability
 expect read("130%", between_outcomes) fails Misfit.not_a_probability
 expect read("-0.1", above_outcome) fails Misfit.not_a_probability
+
+test "a name may hint at a probability" {
+  expect hints_at_probability(
+    each("Lose 50%", "Lose(50 %)", "Lose 150%", "Lose 50 Percent", "Lose:.5")
+  )
+  expect hints_at_probability(each("Lose 0.5.", "Lose 0,5", "1/2, lose", "Lose (P = 1)", "p=0"))
+}
+
+expect not hints_at_probability(
+  each("", "Tier 1", "Plan 2.5", "Open 24/7", "At $0.50", "0.5M units", "and/or...")
+)

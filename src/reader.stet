@@ -15,6 +15,7 @@ type Attached {
   name: (Text, Span)? = none,
   probability: Fraction? = none,
   was_filled_in: Bool = false,
+  is_left_out: Bool = false,
   cost: (Figure, Span)? = none,
 }
 
@@ -90,6 +91,7 @@ fn attach(edit branches: [Attached], note: Note, position: Position) {
       branch.probability = value
       branch.was_filled_in = note is :filled_in(_)
     }
+    :left_out => branch.is_left_out = true
     :name(name) => {
       if branch.name is not none { fail span.problem(second_name) }
       branch.name = (name, span)
@@ -140,12 +142,27 @@ fn amount(figure: Figure, span: Span, edit currency: Text) -> Fraction {
   figure.value
 }
 
+// Filling in a branch's probability would overrule one that's been taken for part of a name.
+fn check_not_probability(name: Str, span: Span) {
+  if notes.hints_at_probability(name) {
+    fail span.problem(
+      "this could be a name or a probability: put the probability, or a ?, above the line"
+    )
+  }
+}
+
 fn assemble(fork: trace.Fork, attached: [Attached], edit currency: Text) -> sketch.Fork {
   var branches = List<sketch.Branch>()
   for branch in fork.branches {
     written = attached[branch.id]
-    if written.name is some((_, span)) and not branch.name.is_empty() {
+    if written.name is some((_, span)) and branch.name is not none {
       fail span.problem(second_name)
+    }
+
+    name = written.name else branch.name
+    if fork.shape.kind is :chance and written.probability is none and not written.is_left_out {
+      if name is some((text, span)) { check_not_probability(text, span) }
+      if branch.to is :fork(next) { check_not_probability(next.shape.name, next.shape.span) }
     }
 
     cost = if written.cost is some((figure, span)) {
@@ -159,10 +176,9 @@ fn assemble(fork: trace.Fork, attached: [Attached], edit currency: Text) -> sket
       :fork(next) => :fork(assemble(next, attached, edit currency))
     }
 
-    name = written.name?.0 else branch.name
     branches.push(sketch.Branch {
       id: branch.id,
-      name,
+      name: name?.0 else "",
       probability: written.probability,
       was_filled_in: written.was_filled_in,
       cost,

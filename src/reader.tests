@@ -59,6 +59,24 @@ test "nothing is dropped" {
   expect described("[ ]+-- a -- 1\n\n   +-- b -- 2") == "3:4: this isn't joined to the tree"
 }
 
+fn with_sibling(above: Str, line: Str) -> Text {
+  described("      30%\n( )+-- Win -- 1\n   |\n   |  {above}\n   +--{line} 0")
+}
+
+test "a probability that's been taken for a name is never filled in" {
+  doubt = "this could be a name or a probability: put the probability, or a ?, above the line"
+  expect with_sibling("", each(" Lose 50% --", " Lose 0.5 --", " (1/2) lose --", " p=0.5 --"))
+    == "5:8: {doubt}"
+  expect with_sibling(each("Lose 150%", "Lose:50%", "Lose -0.5"), "------") == "4:7: {doubt}"
+  expect with_sibling("", each("-(Lose 50%)--", "-[Lose 50%]--")) == "5:8: {doubt}"
+}
+
+test "a name may have a percentage in it, once the probability is beyond doubt" {
+  expect with_sibling("70%", " Down 5% --") == "(Win@30%:1 Down 5%@70%:0)"
+  expect with_sibling("?", " Down 5% --") == "(Win@30%:1 Down 5%:0)"
+  expect described("[ ]-- Offer 5% off -- 1") == "[Offer 5% off:1]"
+}
+
 test "every loose figure is reported" {
   expect described("[ ]---- 9  8\n\n    5").lines().map(line => Text(line.first_bytes(4)))
     == ["1:12", "3:5:"]

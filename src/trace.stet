@@ -6,7 +6,7 @@ import ./sketch { BranchId, Kind }
 import ./strokes { Heading, Shape, is_line }
 
 pub data Fork { shape: Shape, branches: List<Branch> }
-pub data Branch { id: BranchId, name: Text, to: End }
+pub data Branch { id: BranchId, name: (Text, Span)?, to: End }
 pub type End = tip(Figure, Span) | fork(Fork)
 
 // `branch` covers a branch's horizontal line, and says what kind of fork it leaves.
@@ -196,14 +196,14 @@ fn Tracing.follow_branch(edit self, start: Span, leaves: Kind) -> Branch {
   @branch_count += 1
 
   row = start.row
-  var name = "", column = start.from
+  var name: (Text, Span)? = none, column = start.from
   loop {
     line_end = @sheet.skip(row, column, is_line)
     match @read_after_line(row, line_end) {
       :name(words) => {
-        if not name.is_empty() { fail words.problem("this branch already has a name") }
-        name = @sheet.text(words)
-        if has_loose_dash(name) {
+        if name is not none { fail words.problem("this branch already has a name") }
+        name = (@sheet.text(words), words)
+        if has_loose_dash(@sheet.text(words)) {
           fail words.problem("there's a gap in the line beside this name")
         }
 

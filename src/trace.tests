@@ -1,7 +1,7 @@
 fn outline(fork: Fork) -> Text {
   branches = fork.branches.map(branch => match branch.to {
-    :tip(payoff, _) => "{branch.name}:{figures.exact_amount(payoff.value, "")}"
-    :fork(next) => "{branch.name}:{outline(next)}"
+    :tip(payoff, _) => "{branch.name?.0 else ""}:{figures.exact_amount(payoff.value, "")}"
+    :fork(next) => "{branch.name?.0 else ""}:{outline(next)}"
   })
 
   inside = branches.join(" ")
