@@ -9,8 +9,9 @@
   since nothing shows whether it or a sibling was edited. So after an edit to either one, the event is
   rejected until they add up again, or one is replaced with `?`.
 - **Whose is a bare number that's below one branch and above another?** It's the lower branch's
-  probability if it's from 0 to 1, that branch leaves a circle, and it has no other probability.
-  Otherwise it's the upper branch's cost. A `%`, a currency sign or the word `cost` settles it.
+  probability if it's from 0 to 1, that branch leaves a circle, and it has no other probability
+  or `?`. Otherwise it's the upper branch's cost. If two numbers could each be that probability,
+  they're reported. A `%`, a currency sign or the word `cost` settles it.
 - **Does a branch's value include costs that were paid to its left?** No. It's the value of what
   follows, less the branch's own cost.
 

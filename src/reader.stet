@@ -16,6 +16,7 @@ type Attached {
   probability: Fraction? = none,
   was_filled_in: Bool = false,
   is_left_out: Bool = false,
+  is_in_doubt: Bool = false,  // The probability is a bare number that could have been a cost.
   cost: (Figure, Span)? = none,
 }
 
@@ -97,12 +98,14 @@ fn attach(edit branches: [Attached], note: Note, position: Position) {
       branch.name = (name, span)
     }
     :probability_or_cost(figure) => {
-      settled: Note = if branch.probability is none {
-        :probability(figure.value)
-      } else {
-        :cost(figure)
+      if branch.is_in_doubt {
+        fail span.problem(
+          "two numbers here could each be a probability or a cost: add a %, or the word cost"
+        )
       }
 
+      branch.is_in_doubt = branch.probability is none and not branch.is_left_out
+      settled: Note = if branch.is_in_doubt { :probability(figure.value) } else { :cost(figure) }
       attach(edit branches, settled, position)
     }
   }

@@ -1,3 +1,6 @@
+import ./by_hand
+import ./helpers { any_tree }
+
 fn outline(fork: sketch.Fork) -> Text {
   branches = fork.branches.map(branch => {
     var text = branch.name
@@ -40,6 +43,12 @@ test "between two outcomes, a small bare number takes the place that's free" {
   expect described("( )+-- a ------- 1\n   |  0.7\n   +-- b ------- 2") == "(a:1 b@70%:2)"
   expect described("( )+-- a ------- 1\n   |  0.7  40%\n   +-- b ------- 2") == "(a-0.7:1 b@40%:2)"
   expect described("( )+-- a ------- 1\n   |  0.7  40\n   +-- b ------- 2") == "(a-40:1 b@70%:2)"
+  expect described("( )+-- a ------- 1\n   |  0.7  ?\n   +-- b ------- 2") == "(a-0.7:1 b:2)"
+}
+
+test "of two small bare numbers between outcomes, neither is guessed to be the probability" {
+  expect described("( )+-- a ------- 1\n   |  0.7  0.4\n   +-- b ------- 2")
+    == "2:12: two numbers here could each be a probability or a cost: add a %, or the word cost"
 }
 
 test "figures line up with wide characters and tabs" {
@@ -75,6 +84,11 @@ test "a name may have a percentage in it, once the probability is beyond doubt" 
   expect with_sibling("70%", " Down 5% --") == "(Win@30%:1 Down 5%@70%:0)"
   expect with_sibling("?", " Down 5% --") == "(Win@30%:1 Down 5%:0)"
   expect described("[ ]-- Offer 5% off -- 1") == "[Offer 5% off:1]"
+}
+
+test "a figure in brackets that touches the first fan is taken for a circle, and reported" {
+  expect described("(0.40)\n    +-- 1\n(Win)\n    +-- 2")
+    == "1:1: a figure can't be on the line: put a probability above it, or a cost below it"
 }
 
 test "every loose figure is reported" {
@@ -125,4 +139,23 @@ test "a gap in a line never makes a different tree" {
       if sample_trees(damaged) is not none { expect described(damaged) == original }
     }
   }
+}
+
+// A generated tree's forks are all at line 1, column 1.
+fn forget_places(edit fork: sketch.Fork) {
+  fork.place = sketch.Place { line: 1, column: 1 }
+  for edit branch in fork.branches {
+    if edit branch.to is :fork(next) { forget_places(edit next) }
+  }
+}
+
+// The ids are compared too, so no two branches share one, as the proof of the flips supposes.
+test "every figure and name goes to its own branch, however the tree is drawn" {
+  set_time_limit(120s)
+  seed = u32(each(0..2000))
+  drawn = any_tree(seed, is_deep: seed % 4 == 0)
+  var trees = read_trees(by_hand.drawing(drawn, seed + 1))
+  expect trees.size == 1
+  forget_places(edit trees[0].root)
+  expect trees[0].root == drawn
 }
