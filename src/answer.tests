@@ -1,0 +1,194 @@
+// These tests go from a hand-drawn tree to the printed text, and compare every number and mark in
+// it with the slow model, and every row of its tables with the proved flips.
+import ./by_hand
+import ./flips { Flip }
+import ./fraction { Fraction, whole }
+import ./helpers { any_tree, model_marks, model_probability, model_value, ratio }
+import ./page { Page }
+import ./sketch { BranchId }
+import ./trace
+
+// The text is the value, or has a ~ and is right to two places and to four digits.
+fn expect_number(text: Str, value: Fraction, currency: Str) {
+  shown = figures.parse(text.trim_prefix("~")) else panic("{text} isn't a number")
+  expect (shown.currency else "") == currency
+  expect text.starts_with("~") == (shown.value != value)
+  error = shown.value.sub(value).abs()
+  expect not ratio(1, 200).is_below(error)
+  expect not value.abs().mul(ratio(1, 2000)).is_below(error)
+}
+
+fn between(text: Str, prefix: Str, suffix: Str) -> Str {
+  text.strip_prefix(prefix)?.strip_suffix(suffix) else panic("{text} isn't {prefix}…{suffix}")
+}
+
+// What's printed for one branch: the last glyph of its line, and the text above it.
+type Printed { line: Char = ' ', above: Text = "" }
+
+fn printed_branches(output: Str) -> Map<BranchId, Printed> {
+  sheet = Page(output)
+  tracing = trace.follow_trees(sheet)
+  var found = Map<BranchId, Printed>()
+  for row in 1..sheet.height() {
+    for column in 0..sheet.width(row) {
+      :branch(id, _) = tracing.use_at(row, column) else continue
+      edit printed = found.get_or_insert(id, Printed {})
+      printed.line = sheet.glyph(row, column)
+      printed.above += sheet.text(page.cell(row - 1, column))
+    }
+  }
+
+  found
+}
+
+fn expect_drawing(fork: sketch.Fork, printed: Map<BranchId, Printed>, currency: Str) {
+  for at, branch in fork.branches {
+    is_best = fork.kind is :choice and model_marks(fork)[at]
+    expect (printed[branch.id].line is '=' | '═') == is_best
+    (odds, some(worth)) = printed[branch.id].above.trim().cut_text("worth ") else panic("no value")
+    expect_number(
+      between(worth, "", if is_best { " (best)" } else { "" }),
+      model_value(branch),
+      currency,
+    )
+    if fork.kind is :choice {
+      expect odds == ""
+    } else {
+      share = between(odds, "", if branch.probability is none { " (filled in)  " } else { "  " })
+      expect figures.parse(share)?.value == model_probability(fork, branch)
+    }
+
+    if branch.to is :fork(next) { expect_drawing(next, printed, currency) }
+  }
+}
+
+fn name(id: BranchId) -> Text { "B{id}" }
+
+fn name_branches(edit fork: sketch.Fork) {
+  fork.name = ""
+  for edit branch in fork.branches {
+    branch.name = name(branch.id)
+    if edit branch.to is :fork(next) { name_branches(edit next) }
+  }
+}
+
+fn names(options: [sketch.Branch]) -> Text {
+  match options {
+    [a, b, c] => "{a.name}, {b.name} and {c.name}"
+    else => options.map(option => option.name).join(" and ")
+  }
+}
+
+// The options that exactly this many others beat.
+fn beaten_by(count: Int, decision: sketch.Fork) -> List<sketch.Branch> {
+  values = decision.branches.map(option => model_value(option))
+  decision.branches.filter(
+    option => values.count(value => model_value(option).is_below(value)) == count
+  )
+}
+
+fn expect_verdict(verdict: Str, decision: sketch.Fork, currency: Str) {
+  (best, runners_up) = (beaten_by(0, decision), beaten_by(1, decision))
+  value = model_value(best[0])
+  if best.size > 1 {
+    expect_number(between(verdict, "{names(best)} are tied, at ", "."), value, currency)
+  } else if runners_up.is_empty() {
+    expect_number(
+      between(verdict, "{names(best)} is the only option, worth ", "."),
+      value,
+      currency,
+    )
+  } else {
+    amounts = between(verdict, "choose {names(best)}, worth ", " more than {names(runners_up)}.")
+    (worth, some(lead)) = amounts.cut_text(". That's ") else panic("no lead in {verdict}")
+    expect_number(worth, value, currency)
+    expect_number(lead, value.sub(model_value(runners_up[0])), currency)
+  }
+}
+
+fn favored_names(flip: Flip, decision: sketch.Fork) -> Text {
+  match flip.favored {
+    :option(id) | :leader_of_tie(id) => name(id)
+    :runners_up => names(beaten_by(1, decision))
+    :rest_of_tie(id) => {
+      rest = beaten_by(0, decision).filter(option => option.id != id)
+      if rest.size == 1 { names(rest) } else { "the rest of the tie" }
+    }
+  }
+}
+
+fn expect_row(row: Str, flip: Flip, decision: sketch.Fork, currency: Str) {
+  [estimate, now, point, move, favored] = row.split_text("  ")
+      .map(cell => cell.trim())
+      .filter(cell => cell != "")
+    else panic("{row} doesn't have five cells")
+  expect estimate == "{flip.estimate.name} of {name(flip.branch)}"
+  expect figures.parse(now)?.value == flip.now
+  expect favored == favored_names(flip, decision)
+
+  is_share = flip.estimate is :probability
+  (scale, sign) = if is_share { (whole(100), "") } else { (whole(1), currency) }
+  expect_number(between(point, "", if is_share { "%" } else { "" }), flip.point.mul(scale), sign)
+  if flip.point == flip.now {
+    expect move == "any {flip.direction.name}"
+    return
+  }
+
+  distance = flip.point.sub(flip.now).abs().mul(scale)
+  unit = if not is_share { "" } else if distance == whole(1) { " point" } else { " points" }
+  way = if flip.now.is_below(flip.point) { "up " } else { "down " }
+  expect_number(between(move, way, unit), distance, sign)
+}
+
+fn next_line(edit lines: Deque<Text>) -> Text {
+  lines.pop_front() else panic("the report is cut short")
+}
+
+// Takes the lines about this fork and those after it from the front of `lines`.
+fn expect_report(fork: sketch.Fork, title: Str, edit lines: Deque<Text>, currency: Str) {
+  if fork.kind is :choice {
+    expect_verdict(between(next_line(edit lines), "{title}: ", ""), fork, currency)
+    found = flips.find(rollback.work_back(fork))
+    if not found.is_empty() {
+      expect next_line(edit lines).starts_with("Estimate  ")
+      for flip in found { expect_row(next_line(edit lines), flip, fork, currency) }
+    } else if fork.branches.size > 1 {
+      expect next_line(edit lines) == "No estimate can change this choice on its own."
+    }
+  }
+
+  for branch in fork.branches {
+    if branch.to is :fork(next) {
+      expect_report(next, "After {branch.name}", edit lines, currency)
+    }
+  }
+}
+
+test "every value, mark and row that's printed is the one that was worked out" {
+  set_time_limit(120s)
+  seed = u32(each(0..600))
+  var drawn = any_tree(seed, is_deep: seed % 4 == 0)
+  name_branches(edit drawn)
+  input = by_hand.drawing(drawn, seed + 1)
+  currency = if input.has('$') { "$" } else { "" }
+  found = of(input, if seed % 3 == 0 { :ascii } else { :box })
+  expect found.problems.is_empty()
+  expect_drawing(drawn, printed_branches(found.output), currency)
+
+  var lines = Deque<Text>()
+  for line in found.output.lines() {
+    if line.strip_prefix("# ") is some(words) { lines.push_back(words.trim()) }
+  }
+
+  if drawn.kind is :chance {
+    average = between(next_line(edit lines), "At the start: worth ", " on average.")
+    expect_number(average, model_value(helpers.branch(:fork(drawn))), currency)
+  }
+
+  expect_report(drawn, "At the start", edit lines, currency)
+  if found.output.contains("  probability of ") {
+    expect next_line(edit lines).starts_with("When a probability moves")
+  }
+
+  expect lines.is_empty()
+}
