@@ -66,8 +66,8 @@ column. It's 2 for a wrong option or unreadable input, and 3 if output was lost.
 | A payoff | After the line and a space: `500`, `-$20k` or `€1.5M` |
 | A comment | A line that starts with `# ` |
 
-Leave two spaces between figures. A file may hold several trees, one below another. NOTES.md has the
-finer points.
+Leave two spaces between figures. A file may hold several trees, one below another. A path may have up
+to 5,000 squares and circles, and a longer one is reported as a mistake. NOTES.md has the finer points.
 
 ## What's proved, and what's tested
 

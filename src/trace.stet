@@ -19,6 +19,9 @@ pub type Tracing {
   pub readonly roots: List<Fork> = [],
 }
 
+// The later steps recurse as deep as the tree goes, and this is well within their stack.
+const max_forks_on_path = 5000
+
 pub const not_joined = "this isn't joined to the tree"
 const lines_meet = "two lines meet here: move them apart"
 
@@ -114,7 +117,14 @@ fn Tracing.follow_fan(edit self, shape: Span) -> List<Span> {
   starts.sorted_by(start => start.row)
 }
 
-fn Tracing.follow_fork(edit self, take shape: Shape) -> Fork {
+// `depth` counts this shape and those on the way to it.
+fn Tracing.follow_fork(edit self, take shape: Shape, depth: Int) -> Fork {
+  if depth > max_forks_on_path {
+    fail shape.span.problem(
+      "a path can't have more than {max_forks_on_path.with_commas()} squares and circles"
+    )
+  }
+
   @occupy(shape.span)
   starts = @follow_fan(shape.span)
   if starts.is_empty() {
@@ -125,7 +135,7 @@ fn Tracing.follow_fork(edit self, take shape: Shape) -> Fork {
   if starts.size == 1 and figures.parse(shape.name) is not none { fail on_the_line(shape.span) }
 
   var branches = List<Branch>()
-  for start in starts { branches.push(@follow_branch(start, shape.kind)) }
+  for start in starts { branches.push(@follow_branch(start, shape.kind, depth)) }
   Fork { shape, branches }
 }
 
@@ -191,7 +201,7 @@ fn has_loose_dash(name: Str) -> Bool {
   [words[0], words[words.size - 1]].any(word => word.char_list().all(is_line))
 }
 
-fn Tracing.follow_branch(edit self, start: Span, leaves: Kind) -> Branch {
+fn Tracing.follow_branch(edit self, start: Span, leaves: Kind, depth: Int) -> Branch {
   id = @branch_count
   @branch_count += 1
 
@@ -211,7 +221,7 @@ fn Tracing.follow_branch(edit self, start: Span, leaves: Kind) -> Branch {
       }
       :shape(shape) => {
         @occupy(Span { ..start, to: shape.span.from }, :branch(id, leaves))
-        return Branch { id, name, to: :fork(@follow_fork(shape)) }
+        return Branch { id, name, to: :fork(@follow_fork(shape, depth + 1)) }
       }
       :tip(payoff, span) => {
         @occupy(Span { ..start, to: line_end }, :branch(id, leaves))
@@ -235,7 +245,7 @@ fn Tracing.follow_tree(edit self, take root: Shape) -> Fork {
 
   @occupy(Span { row, from: 0, to: root.span.from })
   root.name = "{@sheet.text(title)} {root.name}".words().list().join(" ")
-  @follow_fork(root)
+  @follow_fork(root, depth: 1)
 }
 
 pub fn follow_trees(sheet: Page) -> Tracing {

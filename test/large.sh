@@ -23,3 +23,30 @@ awk 'BEGIN {
 }' > deep
 "$PROGRAM" deep > out
 grep -qxF '# At the start: worth 3,000 on average.' out
+
+# A square whose first option leads through $1 more squares and circles, in turn.
+long_path() {
+  awk -v count="$1" 'BEGIN {
+    printf "[ ]+-- Go --"
+    for (i = 0; i < count; i++) printf "%s-- s%d --", i % 2 ? "[ ]" : "( )", i
+    print " 7"
+    print "   +-- Stay -- 3"
+  }'
+}
+
+# The longest path allowed is worked out, searched to its end for flips, and read back.
+long_path 4999 > longest
+"$PROGRAM" longest > out
+grep -qE '^#   payoff of s4998 +7 +3 +down 4 +Stay$' out
+"$PROGRAM" out > again
+cmp out again
+
+# A longer one is refused, and doesn't overflow the stack.
+for count in 5000 100000; do
+  long_path "$count" > too_long
+  code=0
+  "$PROGRAM" too_long > out 2> err || code=$?
+  test "$code" = 1
+  test ! -s out
+  grep -qxF "workback: line 1, column 68889: a path can't have more than 5,000 squares and circles" err
+done
