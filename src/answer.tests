@@ -1,5 +1,6 @@
 // These tests go from a hand-drawn tree to the printed text, and compare every number and mark in
 // it with the slow model, and every row of its tables with the proved flips.
+import big
 import ./by_hand
 import ./flips { Flip }
 import ./fraction { Fraction, whole }
@@ -191,4 +192,24 @@ test "every value, mark and row that's printed is the one that was worked out" {
   }
 
   expect lines.is_empty()
+}
+
+test "a lead that's too small to show still decides the choice" {
+  lines = of("[ ]+-- A -- 1000.0000001\n   +-- B -- 1000.0000002", :ascii).output.lines()
+  expect lines.filter(line => line.contains("worth ~1,000")).map(line => line.contains("(best)"))
+    == [false, true, false]
+  expect lines.has("# At the start: choose B, worth ~1,000. That's 0.0000001 more than A.")
+}
+
+test "a total that only rounds to 100% is rejected" {
+  found = of("      33.3333333333333333333333%\n( )+------ 1\n   |  2/3\n   +------ 2", :ascii)
+  expect found.output == "" and found.problems.size == 1
+}
+
+test "any amount is printed exactly, or else marked and rounded to the nearest" (
+  top: Int,
+  bottom: u64,
+) {
+  value = whole(top).div(fraction.of_integer(big.Nat.from_u64(bottom).to_integer())) else return
+  expect_number(figures.rounded_amount(value, "$"), value, "$")
 }

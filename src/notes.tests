@@ -61,6 +61,8 @@ expect read("Win 25 %", above_outcome) == [:probability(ratio(1, 4)), :name("Win
 expect read("1,5", between_options) fails Misfit.not_a_figure
 expect read("legal 500", below_branch) fails Misfit.not_a_cost
 expect read("legal 500", between_options) fails Misfit.name_or_cost
+expect read("p=$1", below_branch) fails Misfit.not_a_cost
+expect read("cost 30%", below_branch) fails Misfit.not_a_cost
 expect read("$500", above_outcome) fails Misfit.cost_above
 expect read("-500", below_branch) fails Misfit.negative_cost
 expect read("30%", below_branch) fails Misfit.probability_below

@@ -63,6 +63,7 @@ test "nothing is dropped" {
   expect described("    1%  2%\n( )------- 9")
     == "1:9: the branch below this already has a probability"
   expect described("    a\n[ ]-- b -- 9") == "1:5: the branch below this already has a name"
+  expect described("    a  b\n[ ]------ 9") == "1:8: the branch below this already has a name"
   expect described("[ ]--( )-- 9\n    50000").starts_with("2:5: this reaches across two branches")
   expect described("[ ]-- €9\n   $1") == "1:7: this tree has amounts in both $ and €"
   expect described("[ ]+-- a -- 1\n\n   +-- b -- 2") == "3:4: this isn't joined to the tree"

@@ -1,3 +1,4 @@
+import ./helpers { any_tree }
 import ./reader
 
 // Returns the report's lines, without their comment marks, padding and blank lines.
@@ -80,6 +81,17 @@ test "branches with the same name are told apart" {
   )
   expect lines.has("After B: B > Win is the only option, worth 1.")
 }
+
+test "no two branches go by the same label" (seed: u32, is_deep: Bool) {
+  root = rollback.work_back(any_tree(seed, is_deep))
+  var counts = Map<Text, Int>(), labels = Map<BranchId, Text>()
+  count_names(root, edit counts)
+  label_branches(root, "", counts, edit labels)
+  expect Set.of(labels.values()).size == counts.values().sum()
+}
+
+expect reported("          51%\n[ ]+--( )+---- 2\n   |     +---- 0\n   +-- B -- 1")
+  .has("probability of branch 1 > branch 1 | 51% | 50% | down 1 point | B")
 
 expect reported("[ ]+-- 1" + "\n   +-- 1".repeat(2))[3].ends_with("any fall | the rest of the tie")
 expect reported("(Toss)-- 4") == ["Toss: worth 4 on average."]

@@ -29,5 +29,12 @@ expect_text err 'this chance event is rejected'
 expect_exit 2 "$PROGRAM" missing
 expect_text err 'no such file or folder'
 
+# Every write to /dev/full fails, as on a full disk.
+if [ -w /dev/full ]; then
+  echo '[ ]-- 1' > in
+  expect_exit 3 sh -c '"$PROGRAM" in > /dev/full'
+  expect_text err 'the output is incomplete'
+fi
+
 expect_exit 0 "$PROGRAM" --help
 expect_text out usage
