@@ -51,7 +51,39 @@ pub proof fn gcd_scales(factor: Int, a: Int, b: Int) {
   prove max(factor * b, -(factor * b)) == factor * max(b, -b)
 }
 
-proof fn gcd_is_symmetric(a: Int, b: Int) { claim gcd(a, b) == gcd(b, a) }
+pub proof fn gcd_is_symmetric(a: Int, b: Int) {
+  about gcd(a, b)
+  claim gcd(a, b) == gcd(b, a)
+}
+
+// A product shares no divisor with `c` exactly when neither of its factors does.
+pub proof fn coprime_to_product(a: Int, b: Int, c: Int) {
+  claim (gcd(a * b, c) == 1) == (gcd(a, c) == 1 and gcd(b, c) == 1)
+
+  if gcd(a * b, c) == 1 {
+    coprime_to_factor(a, b, c)
+    coprime_to_factor(b, a, c)
+  } else if gcd(a, c) == 1 and gcd(b, c) == 1 and b != 0 {
+    (size, common) = (max(b, -b), gcd(a * b, c))
+    prove gcd(size * a, c) == common
+    gcd_divides(size * a, c)
+    gcd_scales(size, a, c)
+    gcd_scales(common, size * a / common, size * (c / common))
+    prove common * (size * (c / common)) == size * c
+    coprime_to_factor(common, gcd(size * a / common, size * (c / common)), c)
+    gcd_scales(common, 1, c / common)
+  }
+}
+
+proof fn coprime_to_factor(a: Int, b: Int, c: Int) {
+  require gcd(a * b, c) == 1
+  claim gcd(a, c) == 1
+
+  common = gcd(a, c)
+  gcd_divides(a, c)
+  gcd_scales(common, a / common * b, c / common)
+  prove common * (a / common * b) == a * b
+}
 
 proof fn step_keeps_divisors(a: Int, b: Int, quotient: Int) {
   claim gcd(a - quotient * b, b) >= gcd(a, b)

@@ -37,6 +37,7 @@ fn divide_evenly(n: Integer, divisor: Integer) -> Integer {
 fn reduced(take top: Integer, take bottom: Integer) -> Fraction {
   proved require bottom.value() > 0
   claim result.exactly() == in_lowest_terms(top.value(), bottom.value())
+  claim is_reduced(result, top, bottom)
 
   common = divisors.greatest(top, bottom)
   if common.to_int() == 1 { return Fraction { top, bottom } }
@@ -60,10 +61,43 @@ pub fn Fraction.sub(self, other: Fraction) -> Fraction {
   reduced(@top.mul(other.bottom).sub(other.top.mul(@bottom)), @bottom.mul(other.bottom))
 }
 
+// Whether `lowest` is top / bottom, with their common divisor taken out.
+spec fn is_reduced(lowest: Fraction, top: Integer, bottom: Integer) -> Bool {
+  common = gcd(top.value(), bottom.value())
+  lowest.top.value() * common == top.value() and lowest.bottom.value() * common == bottom.value()
+}
+
+proof fn canceling_is_enough(a: Fraction, b: Fraction, left: Fraction, right: Fraction) {
+  require is_reduced(left, a.top, b.bottom), is_reduced(right, b.top, a.bottom)
+
+  spec top = left.top.value() * right.top.value()
+  spec bottom = left.bottom.value() * right.bottom.value()
+  claim gcd(top, bottom) == 1, in_lowest_terms(top, bottom) == times(a.exactly(), b.exactly())
+
+  (left_common, right_common) =
+    (gcd(a.top.value(), b.bottom.value()), gcd(b.top.value(), a.bottom.value()))
+  divisors.coprime_to_product(left.top.value(), left_common, a.bottom.value())
+  divisors.coprime_to_product(right.top.value(), right_common, b.bottom.value())
+  divisors.coprime_to_product(right.bottom.value(), right_common, left.top.value())
+  divisors.coprime_to_product(left.bottom.value(), left_common, right.top.value())
+  divisors.coprime_to_product(left.bottom.value(), right.bottom.value(), left.top.value())
+  divisors.coprime_to_product(left.bottom.value(), right.bottom.value(), right.top.value())
+  divisors.coprime_to_product(left.top.value(), right.top.value(), bottom)
+  exact.ratios_compare(
+    top,
+    bottom,
+    a.top.value() * b.top.value(),
+    a.bottom.value() * b.bottom.value(),
+  )
+}
+
 pub fn Fraction.mul(self, other: Fraction) -> Fraction {
   claim result.exactly() == times(@exactly(), other.exactly())
 
-  reduced(@top.mul(other.top), @bottom.mul(other.bottom))
+  // Canceling first is much faster if one fraction is long and the other short.
+  (left, right) = (reduced(@top, other.bottom), reduced(other.top, @bottom))
+  proof canceling_is_enough(self, other, left, right)
+  Fraction { top: left.top.mul(right.top), bottom: left.bottom.mul(right.bottom) }
 }
 
 // Returns none if the divisor is 0.
@@ -73,9 +107,8 @@ pub fn Fraction.div(self, divisor: Fraction) -> Fraction? {
 
   if divisor.is_zero() { return none }
   proof exact.sign_is_on_top(divisor.exactly())
-  top = @top.mul(divisor.bottom)
-  bottom = @bottom.mul(divisor.top)
-  if divisor.is_negative() { reduced(top.neg(), bottom.neg()) } else { reduced(top, bottom) }
+  top = if divisor.is_negative() { divisor.bottom.neg() } else { divisor.bottom }
+  @mul(Fraction { top, bottom: divisor.top.abs() })
 }
 
 pub fn Fraction.abs(self) -> Fraction { Fraction { top: @top.abs(), bottom: @bottom } }
