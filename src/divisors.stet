@@ -29,10 +29,7 @@ proof fn euclid_scales(factor: Int, a: Int, b: Int) {
   decreases b
   claim euclid(factor * a, factor * b) == factor * euclid(a, b)
 
-  if b > 0 {
-    division_is_unique(factor * a, factor * b, a / b, factor * (a % b))
-    euclid_scales(factor, b, a % b)
-  }
+  if b > 0 { euclid_scales(factor, b, a % b) }
 }
 
 pub proof fn gcd_divides(a: Int, b: Int) {
@@ -47,8 +44,6 @@ pub proof fn gcd_scales(factor: Int, a: Int, b: Int) {
   claim gcd(factor * a, factor * b) == factor * gcd(a, b)
 
   euclid_scales(factor, max(a, -a), max(b, -b))
-  prove max(factor * a, -(factor * a)) == factor * max(a, -a)
-  prove max(factor * b, -(factor * b)) == factor * max(b, -b)
 }
 
 pub proof fn gcd_is_symmetric(a: Int, b: Int) {
@@ -69,7 +64,6 @@ pub proof fn coprime_to_product(a: Int, b: Int, c: Int) {
     gcd_divides(size * a, c)
     gcd_scales(size, a, c)
     gcd_scales(common, size * a / common, size * (c / common))
-    prove common * (size * (c / common)) == size * c
     coprime_to_factor(common, gcd(size * a / common, size * (c / common)), c)
     gcd_scales(common, 1, c / common)
   }
@@ -82,7 +76,6 @@ proof fn coprime_to_factor(a: Int, b: Int, c: Int) {
   common = gcd(a, c)
   gcd_divides(a, c)
   gcd_scales(common, a / common * b, c / common)
-  prove common * (a / common * b) == a * b
 }
 
 proof fn step_keeps_divisors(a: Int, b: Int, quotient: Int) {
@@ -92,7 +85,6 @@ proof fn step_keeps_divisors(a: Int, b: Int, quotient: Int) {
     gcd_divides(a, b)
     common = gcd(a, b)
     gcd_scales(common, a / common - quotient * (b / common), b / common)
-    prove common * (a / common - quotient * (b / common)) == a - quotient * b
   }
 }
 
@@ -102,18 +94,13 @@ proof fn any_step_keeps_gcd(a: Int, b: Int, quotient: Int) {
 
   step_keeps_divisors(a, b, quotient)
   step_keeps_divisors(a - quotient * b, b, -quotient)
-  gcd_is_symmetric(b, a - quotient * b)
 }
 
 fn greatest_of_words(a: u64, b: u64) -> u64 {
   claim result == euclid(a, b)
 
   var larger = a, smaller = b
-  while smaller != 0 {
-    invariant euclid(larger, smaller) == euclid(a, b)
-
-    larger = replace(edit smaller, larger % smaller)
-  }
+  while smaller != 0 { larger = replace(edit smaller, larger % smaller) }
 
   larger
 }
@@ -149,6 +136,7 @@ fn leap(a: Integer, b: Integer) -> (Remainder, Remainder) {
   var first = Remainder { of_a: 1, of_b: 0 }, first_head = head(a, dropped_bits)
   var second = Remainder { of_a: 0, of_b: 1 }, second_head = head(b, dropped_bits)
   while second_head > least_head {
+    // This holds whatever the quotients are, so a wrong guess only costs time.
     invariant gcd(first.value(a, b), second.value(a, b)) == gcd(a.value(), b.value())
 
     quotient = first_head / second_head
@@ -158,7 +146,6 @@ fn leap(a: Integer, b: Integer) -> (Remainder, Remainder) {
     }
 
     proof any_step_keeps_gcd(first.value(a, b), second.value(a, b), quotient)
-    prove next.value(a, b) == first.value(a, b) - quotient * second.value(a, b)
     first = replace(edit second, next)
     first_head = replace(edit second_head, first_head - quotient * second_head)
   }

@@ -120,9 +120,7 @@ pub fn runner_up_value(decision: Fork) -> Fraction? {
   claim is_runner_up_value(decision, decision.branches, result)
 
   var highest: Fraction? = none
-  for at, option in decision.branches {
-    invariant is_runner_up_value(decision, decision.branches[..at], highest)
-
+  for option in decision.branches {
     if decision.is_best(option) { continue }
     if highest is some(value) and not value.is_below(option.value) { continue }
     highest = option.value
@@ -226,6 +224,7 @@ fn search_choice(decision: Fork, goal: Goal, edit flips: List<Flip>) {
     }
   }
 
+  // A change that's after none of the options leaves the goal unmet.
   proof search_is_complete(decision, goal, old flips, flips)
 }
 
@@ -243,7 +242,14 @@ fn search_chance(event: Fork, goal: Goal, edit flips: List<Flip>) {
 
     // Nothing after an outcome that can't happen makes any difference.
     outcome_shift = shift.div(outcome.probability) else continue
-    search_branch(outcome, Goal { ..goal, target: outcome.value.add(outcome_shift) }, edit flips)
+    outcome_goal = Goal { ..goal, target: outcome.value.add(outcome_shift) }
+
+    // The outcome meets its goal just when the event meets its own.
+    prove every value: Exactly {
+      outcome_goal.is_met_by(value) == is_enough(event, outcome, goal, value)
+    }
+
+    search_branch(outcome, outcome_goal, edit flips)
   }
 
   proof search_is_complete(event, goal, old flips, flips)

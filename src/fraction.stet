@@ -116,7 +116,6 @@ pub fn Fraction.abs(self) -> Fraction { Fraction { top: @top.abs(), bottom: @bot
 pub fn Fraction.is_zero(self) -> Bool {
   claim result == (@exactly() == whole_number(0))
 
-  proof exact.sign_is_on_top(@exactly())
   @top.is_zero()
 }
 

@@ -84,6 +84,5 @@ pub fn complete(written: [Fraction?]) -> List<Fraction> {
   filled = written.map(share => share else rest)
   proof total_when_filled(written, filled, rest)
   proof exact.minus_undoes_plus(whole_number(1), sum.exactly())
-  proof exact.plus_commutes(sum.exactly(), rest.exactly())
   filled
 }

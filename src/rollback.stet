@@ -182,11 +182,6 @@ pub fn work_back(drawn: sketch.Fork) -> Fork {
   var branches = List<Branch>()
   for at, branch in drawn.branches {
     invariant branches.size == at
-    invariant every i in 0..at { is_branch_worked_back(drawn.branches[i], branches[i]) }
-    invariant every i in 0..at { branches[i].probability == shares[i] }
-    invariant every i in 0..at {
-      drawn.kind is :choice or keeps_probability(drawn.branches[i], branches[i])
-    }
 
     invariant every done in drawn.branches[..at] {
       if done.to is :fork(next) { are_all_acceptable(next) }

@@ -17,7 +17,6 @@ pub proof fn ratios_compare(a: Int, b: Int, c: Int, d: Int) {
   divisors.gcd_scales(y.bottom, x.top, x.bottom)
   divisors.gcd_scales(x.bottom, y.top, y.bottom)
   prove (x == y) == (x.top * y.bottom == y.top * x.bottom)
-  unfold is_less(x, y)
 }
 
 proof fn cross_multiply(x: Unreduced, y: Unreduced) {
@@ -78,7 +77,6 @@ pub proof fn order_is_total(a: Exactly, b: Exactly) {
   claim is_less(a, b) == (a != b and not is_less(b, a))
 
   cross_multiply(a.unreduced(), b.unreduced())
-  cross_multiply(b.unreduced(), a.unreduced())
 }
 
 pub proof fn order_is_transitive(a: Exactly, b: Exactly, c: Exactly) {
@@ -91,8 +89,6 @@ pub proof fn order_is_transitive(a: Exactly, b: Exactly, c: Exactly) {
 
 pub proof fn sign_is_on_top(a: Exactly) {
   claim is_less(a, whole_number(0)) == (a.top < 0), (a == whole_number(0)) == (a.top == 0)
-
-  cross_multiply(a.unreduced(), whole_number(0).unreduced())
 }
 
 pub proof fn plus_commutes(a: Exactly, b: Exactly) { claim plus(a, b) == plus(b, a) }
@@ -109,7 +105,6 @@ pub proof fn last_terms_swap(a: Exactly, b: Exactly, c: Exactly) {
 
   plus_associates(a, b, c)
   plus_associates(a, c, b)
-  plus_commutes(b, c)
 }
 
 pub proof fn minus_undoes_plus(a: Exactly, b: Exactly) {
@@ -126,21 +121,12 @@ pub proof fn difference_shows_order(a: Exactly, b: Exactly) {
 
   (x, y) = (a.unreduced(), b.unreduced())
   cross_multiply(x.sub(y), whole_number(0).unreduced())
-  cross_multiply(x, y)
-}
-
-pub proof fn plus_zero(a: Exactly) {
-  claim plus(a, whole_number(0)) == a, minus(a, a) == whole_number(0)
-
-  cross_multiply(a.unreduced().add(whole_number(0).unreduced()), a.unreduced())
-  difference_shows_order(a, a)
 }
 
 pub proof fn times_zero_and_one(a: Exactly) {
   claim times(whole_number(0), a) == whole_number(0), times(whole_number(1), a) == a
 
   cross_multiply(whole_number(0).unreduced().mul(a.unreduced()), whole_number(0).unreduced())
-  cross_multiply(whole_number(1).unreduced().mul(a.unreduced()), a.unreduced())
 }
 
 pub proof fn times_commutes(a: Exactly, b: Exactly) { claim times(a, b) == times(b, a) }
@@ -162,7 +148,6 @@ pub proof fn times_distributes(k: Exactly, a: Exactly, b: Exactly) {
 pub proof fn times_distributes_over_minus(k: Exactly, a: Exactly, b: Exactly) {
   claim times(k, minus(a, b)) == minus(times(k, a), times(k, b))
 
-  minus_undoes_plus(a, b)
   times_distributes(k, minus(a, b), b)
   minus_undoes_plus(times(k, minus(a, b)), times(k, b))
 }
@@ -170,7 +155,6 @@ pub proof fn times_distributes_over_minus(k: Exactly, a: Exactly, b: Exactly) {
 pub proof fn plus_keeps_order(a: Exactly, b: Exactly, c: Exactly) {
   claim is_less(plus(a, c), plus(b, c)) == is_less(a, b)
 
-  minus_undoes_plus(a, b)
   plus_associates(minus(a, b), b, c)
   minus_undoes_plus(minus(a, b), plus(b, c))
   difference_shows_order(a, b)
@@ -179,8 +163,6 @@ pub proof fn plus_keeps_order(a: Exactly, b: Exactly, c: Exactly) {
 
 proof fn sign_of_product(k: Exactly, a: Exactly) {
   claim (times(k, a).top < 0) == (k.top < 0 and a.top > 0 or k.top > 0 and a.top < 0)
-
-  prove (times(k, a).top < 0) == (k.top * a.top < 0)
 }
 
 pub proof fn times_keeps_or_reverses_order(k: Exactly, a: Exactly, b: Exactly) {
@@ -192,9 +174,6 @@ pub proof fn times_keeps_or_reverses_order(k: Exactly, a: Exactly, b: Exactly) {
   difference_shows_order(times(k, a), times(k, b))
   difference_shows_order(a, b)
   sign_of_product(k, minus(a, b))
-  sign_is_on_top(k)
-  sign_is_on_top(minus(a, b))
-  sign_is_on_top(times(k, minus(a, b)))
 }
 
 // A straight line through `start` at 0.
@@ -219,7 +198,6 @@ pub proof fn line_is_solved(start: Exactly, slope: Exactly, now: Exactly, target
   times_distributes(slope, now, over(gap, slope))
   times_commutes(slope, over(gap, slope))
   last_terms_swap(times(slope, now), gap, start)
-  plus_commutes(line(start, slope, now), gap)
   minus_undoes_plus(target, line(start, slope, now))
 }
 
@@ -229,15 +207,10 @@ pub proof fn blend_is_a_line(a: Exactly, b: Exactly, share: Exactly) {
 
   rest = minus(whole_number(1), share)
   minus_undoes_plus(b, a)
-  minus_undoes_plus(whole_number(1), share)
   times_distributes(share, minus(b, a), a)
   times_distributes(a, rest, share)
-  times_commutes(a, rest)
-  times_commutes(a, share)
   times_commutes(a, whole_number(1))
-  times_commutes(share, minus(b, a))
   times_zero_and_one(a)
-  plus_commutes(times(rest, a), times(share, minus(b, a)))
   plus_associates(times(rest, a), times(share, minus(b, a)), times(share, a))
   plus_associates(times(share, minus(b, a)), times(rest, a), times(share, a))
 }
@@ -246,23 +219,12 @@ pub proof fn adding_never_lowers(a: Exactly, b: Exactly) {
   require not is_less(b, whole_number(0))
   claim plus(a, b) == plus(b, a), is_less(a, plus(a, b)) == (b != whole_number(0))
   claim not is_less(plus(a, b), a)
-
-  plus_commutes(a, b)
-  plus_commutes(a, whole_number(0))
-  plus_zero(a)
-  plus_keeps_order(whole_number(0), b, a)
-  plus_keeps_order(b, whole_number(0), a)
 }
 
 pub proof fn terms_change_sides(a: Exactly, b: Exactly, c: Exactly) {
   claim is_less(minus(a, b), c) == is_less(a, plus(c, b)), (minus(a, b) == c) == (a == plus(c, b))
   claim is_less(minus(a, b), c) == is_less(minus(a, c), b), (minus(a, b) == c) == (minus(a, c) == b)
 
-  minus_undoes_plus(a, b)
-  minus_undoes_plus(a, c)
-  minus_undoes_plus(c, b)
   minus_undoes_plus(b, c)
-  plus_commutes(b, c)
   plus_keeps_order(minus(a, b), c, b)
-  plus_keeps_order(minus(a, c), b, c)
 }

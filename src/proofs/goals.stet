@@ -198,7 +198,6 @@ proof fn line_meets_goal(start: Exactly, slope: Exactly, now: Exactly, value: Ex
   claim goal.is_met_by(exact.line(start, slope, value))
     == is_past_crossing(value, now, height, slope, goal)
 
-  unfold is_past_crossing(value, now, height, slope, goal)
   if slope == whole_number(0) {
     exact.times_zero_and_one(now)
     exact.times_zero_and_one(value)
@@ -262,8 +261,8 @@ proof fn goal_passes_chance(event: Fork, at: Int, goal: Goal, found: Flip?) {
     }
   } by {
     if what_if.holder(event, change.branch) != at {
+      // The change is elsewhere, so this outcome owes nothing.
       what_if.others_are_unaffected(event, change)
-      what_if.only_the_holder_has_the_id(event, change.branch)
     } else if what_if.moves_probability(event, outcome, change) {
       what_if.event_follows_probability(event, at, change)
       average = what_if.average_without(event, outcome)

@@ -30,8 +30,6 @@ proof fn weighted_sums_agree(branches: [Branch]) {
   if branches.size > 0 {
     before = branches[..branches.size - 1]
     weighted_sums_agree(before)
-    prove shares_of(branches)[..before.size] == shares_of(before)
-    prove values_of(branches)[..before.size] == values_of(before)
   }
 }
 
@@ -121,9 +119,6 @@ proof fn other_terms_scale(
       times(weights[last], values[last]),
     )
     exact.times_associates(factor, weights[last], values[last])
-  } else {
-    exact.times_commutes(factor, whole_number(0))
-    exact.times_zero_and_one(factor)
   }
 }
 
