@@ -12,6 +12,8 @@
   probability if it's from 0 to 1, that branch leaves a circle, and it has no other probability
   or `?`. Otherwise it's the upper branch's cost. If two numbers could each be that probability,
   they're reported. A `%`, a currency sign or the word `cost` settles it.
+- **Is an amount or a whole number in a name a figure?** No. `Bid $500` has no cost, and `Tier 1` or
+  `Lose 50` has no probability. They're printed as names.
 - **Does a branch's value include costs that were paid to its left?** No. It's the value of what
   follows, less the branch's own cost.
 
@@ -33,10 +35,11 @@
   those of a terminal, with a tab stop at every eighth.
 - A branch has at most one name, one probability and one cost. A square or a circle may have a single
   branch.
-- A number in a name is just part of the name, as in `Bid $500`. The exception is a percentage, a
-  fraction or a decimal up to 1 among the words above a circle's branch, which is its probability.
+- A percentage, a fraction or a decimal up to 1 among the words above a circle's branch is its
+  probability. On the line it's part of the name, as in `-- Down 5% --`.
 - A probability isn't filled in if the branch's name, or that of the shape it leads to, might hold one,
-  as in `-- Lose 50% --`. That's reported, unless there's a `?` above the line.
+  as in `-- Lose 50% --`. That's reported, and stops the whole file, unless there's a `?` above the
+  line.
 - Words between two branches name the lower one. If they hold any other number they're refused, since
   it could be the upper one's cost.
 - A cost can't be negative, and a payoff can't touch its line, since either sign could be meant.

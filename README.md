@@ -50,7 +50,8 @@ for display. The output is itself a drawing, so you can edit it and run it again
 probability there, replace the filled-in one with `?`.
 
 The exit code is 1 for a mistake in the drawing or a rejected event, which are reported by line and
-column. It's 2 for a wrong option or unreadable input, and 3 if output was lost.
+column. It's 2 for a wrong option or unreadable input, and 3 if output was lost. A closed pipe gives
+141, and running out of memory 102.
 
 ## Drawing a tree
 
@@ -71,19 +72,35 @@ to 5,000 squares and circles, and a longer one is reported as a mistake. NOTES.m
 
 ## What's proved, and what's tested
 
-These are proved for every tree, once it has been read:
+The proofs start at a tree that has been read, and stop at the numbers that are handed over for
+printing. They take `big`'s arithmetic on whole numbers as given, and are about runs that finish.
+
+These are proved for every tree:
 - A chance event is accepted exactly when no probability is negative, and either they add up to one,
   or just one is missing and the others don't exceed one. After filling in, they add up to exactly
-  one, and those that were written are unchanged.
-- A tree is worked out exactly when none of its events is rejected.
+  one, and those that were read from the drawing are unchanged.
+- A tree is worked out exactly when none of its events is rejected. It keeps its shape, names, costs
+  and payoffs.
 - A branch is worth what it leads to, less its own cost, once. A circle is worth the weighted average
   of its branches, and a square is worth its best option. None of this is rounded.
 - An option counts as best exactly when no other option is worth more, so equal ones both do, in any
   order.
 - Every fraction is in lowest terms, so two that are equal in value are never told apart.
+- Give any one payoff, cost or probability any new value that it can have. The set of best options
+  changes exactly when that value reaches a flip point that was found for it (or, to break a tie,
+  passes it). The options that the flip favors are then best. So an estimate with no flip point can't
+  change the choice. This supposes that no two branches were given the same id, which is only tested.
 
 These are only tested:
-- Reading the drawing and attaching its figures, on hand-drawn sketches and damaged copies of one.
-- Printing the values and the marks. Generated trees are also redrawn and read back.
-- The flip points. On generated trees, each estimate is moved to, short of and (for a tie) past its
-  flip point, and the choice is compared with a slow model that adds up every path of every plan.
+- Reading the drawing, and giving each figure to its own branch. Generated trees are drawn as if by
+  hand, with sloping lines, cramped rows and bare figures, and have to read back exactly. There are
+  also sketches, and damaged copies of one.
+- Reporting text that could be misread, such as a probability in a name, and saying where it is. That
+  goes for naming each rejected event too.
+- Printing. On generated trees, each value, mark and verdict is compared with a slow model that adds up
+  every path of every plan, and each row of a table with its flip point. That covers rounding, and the
+  Now and Move columns. Redrawn trees are also read back.
+- The limit of 5,000 squares and circles on a path, and the exit codes.
+
+The model checks the values and the flip points as well, with up to nine forks on a path. No rule rests
+on a check at run time.

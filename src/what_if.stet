@@ -1,5 +1,5 @@
 // What a tree would be worth if one of its estimates were different. This is the meaning of a flip
-// point, so it's kept apart from the search for them, and uses none of the tree's stored values.
+// point, so it's kept apart from the search for them, and starts again from the tree's figures.
 import ./exact { Exactly, is_less, minus, over, plus, times, whole_number }
 import ./fraction { Fraction }
 import ./odds
