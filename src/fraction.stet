@@ -94,6 +94,10 @@ proof fn canceling_is_enough(a: Fraction, b: Fraction, left: Fraction, right: Fr
 pub fn Fraction.mul(self, other: Fraction) -> Fraction {
   claim result.exactly() == times(@exactly(), other.exactly())
 
+  if @bottom.to_int() is not none and other.bottom.to_int() is not none {
+    return reduced(@top.mul(other.top), @bottom.mul(other.bottom))
+  }
+
   // Canceling first is much faster if one fraction is long and the other short.
   (left, right) = (reduced(@top, other.bottom), reduced(other.top, @bottom))
   proof canceling_is_enough(self, other, left, right)

@@ -15,3 +15,9 @@ test "numbers beyond a machine word stay exact" {
   expect huge.is_below(huge.add(ratio(1, Int.max_value())))
   expect huge.add(ratio(1, 3)).sub(huge) == ratio(1, 3)
 }
+
+test "long fractions cancel when they're multiplied" {
+  tiny = ratio(3, Int.max_value()).mul(ratio(-1, Int.max_value()))
+  expect tiny.mul(ratio(Int.max_value(), 6)) == ratio(-1, Int.max_value()).mul(ratio(1, 2))
+  expect tiny.div(tiny) == whole(1) and tiny.mul(whole(0)) == whole(0)
+}
