@@ -87,6 +87,12 @@ test "a name may have a percentage in it, once the probability is beyond doubt" 
   expect described("[ ]-- Offer 5% off -- 1") == "[Offer 5% off:1]"
 }
 
+test "a cost that's been taken for a name is never left uncharged" {
+  doubt = "this could be a name or a cost: put the cost, or a 0, below the line"
+  expect described("[ ]+-- cost $20k -- $30k\n   +-- Pass -- $15k") == "1:8: {doubt}"
+  expect described("      30% cost $5k\n( )+------- $30k\n   +------- $15k") == "1:7: {doubt}"
+}
+
 test "a figure in brackets that touches the first fan is taken for a circle, and reported" {
   expect described("(0.40)\n    +-- 1\n(Win)\n    +-- 2")
     == "1:1: a figure can't be on the line: put a probability above it, or a cost below it"
