@@ -166,3 +166,54 @@ test "every figure and name goes to its own branch, however the tree is drawn" {
   forget_places(edit trees[0].root)
   expect trees[0].root == drawn
 }
+
+fn all_branches(fork: sketch.Fork) -> List<sketch.Branch> {
+  fork.branches.flat_map(branch => match branch.to {
+    :payoff(_) => [branch]
+    :fork(next) => [branch] + all_branches(next)
+  })
+}
+
+fn put_branch(edit fork: sketch.Fork, changed: sketch.Branch) {
+  for edit branch in fork.branches {
+    if branch.id == changed.id {
+      branch = changed
+    } else if edit branch.to is :fork(next) {
+      put_branch(edit next, changed)
+    }
+  }
+}
+
+// Makes a tree, and picks one of its branches.
+fn tree_and_branch(seed: u32) -> (sketch.Fork, sketch.Branch) {
+  drawn = any_tree(seed, is_deep: false)
+  branches = all_branches(drawn)
+  (drawn, branches[seed % branches.size])
+}
+
+// Draws the tree by hand and reads it. Returns none if it's reported.
+fn read_back(drawn: sketch.Fork, seed: u32) -> sketch.Fork? {
+  var trees = try sample_trees(by_hand.drawing(drawn, seed))
+  expect trees.size == 1
+  forget_places(edit trees[0].root)
+  trees[0].root
+}
+
+test "what's called a cost is reported wherever a name can go, unless the branch has its cost" {
+  seed = u32(each(0..40))
+  words = each("Go, cost $20k", "Go (Cost: 500)", "Go costs 5", "Go cost=€2", "Go, $5 cost")
+  var (drawn, branch) = tree_and_branch(seed)
+  if each(false, true) and edit branch.to is :fork(next) {
+    next.name = words
+  } else {
+    branch.name = words
+  }
+
+  branch.cost = none
+  put_branch(edit drawn, branch)
+  expect read_back(drawn, seed) is none
+
+  branch.cost = fraction.whole(0)
+  put_branch(edit drawn, branch)
+  expect read_back(drawn, seed) == drawn
+}
