@@ -40,6 +40,8 @@
 - A probability isn't filled in if the branch's name, or that of the shape it leads to, might hold one,
   as in `-- Lose 50% --`. That's reported, and stops the whole file, unless there's a `?` above the
   line.
+- If one of those names has the word `cost` and says how much, as in `-- Bid, cost $20k --`, the branch
+  needs a cost below its line, even if that's 0. Otherwise it's reported.
 - Words between two branches name the lower one. If they hold any other number they're refused, since
   it could be the upper one's cost.
 - A cost can't be negative, and a payoff can't touch its line, since either sign could be meant.

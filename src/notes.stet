@@ -119,6 +119,26 @@ pub fn hints_at_probability(name: Str) -> Bool {
   })
 }
 
+// Whether a name calls something a cost, and says how much. "Low cost 30%" doesn't.
+pub fn hints_at_cost(name: Str) -> Bool {
+  lower = name.lower_ascii()
+  words = lower.split_in(ascii_set(" :;=~()[]"))
+    .map(word => word.trim_end_chars(ascii_set(".,")))
+    .filter(word => word != "")
+  has_amount = words.any(word => parse_word(word)?.form == :amount)
+  for at, word in words {
+    if word.starts_with("cost") and parse_word(word) is not none { return true }
+    if not is_cost_label(word) { continue }
+    if has_amount or words.get(at + 1) is some(next) and parse_word(next)?.form == :bare {
+      return true
+    }
+  }
+
+  false
+}
+
+fn is_cost_label(word: Str) -> Bool { word is "cost" | "costs" }
+
 fn numbers_in(word: Str) -> List<Text> {
   runs = word.bytes.split_where(byte => not byte.is_digit() and not ".,/".has(byte))
   runs.map(run => Text(run.utf8_lossy().trim_end_chars(ascii_set(".,/"))))

@@ -81,3 +81,6 @@ test "a name may hint at a probability" {
 expect not hints_at_probability(
   each("", "Tier 1", "Plan 2.5", "Open 24/7", "At $0.50", "0.5M units", "and/or...")
 )
+
+expect hints_at_cost(each("cost20k", "Go (cost ~1,500).", "Cost of bid: $5", "costs 20 000"))
+expect not hints_at_cost(each("", "Cost overrun", "Low cost 30%", "Low cost plan 2", "Costco $5k"))

@@ -154,6 +154,13 @@ fn check_not_probability(name: Str, span: Span) {
   }
 }
 
+// A branch would go uncharged if its cost had been taken for part of a name.
+fn check_not_cost(name: Str, span: Span) {
+  if notes.hints_at_cost(name) {
+    fail span.problem("this could be a name or a cost: put the cost, or a 0, below the line")
+  }
+}
+
 fn assemble(fork: trace.Fork, attached: [Attached], edit currency: Text) -> sketch.Fork {
   var branches = List<sketch.Branch>()
   for branch in fork.branches {
@@ -163,9 +170,15 @@ fn assemble(fork: trace.Fork, attached: [Attached], edit currency: Text) -> sket
     }
 
     name = written.name else branch.name
-    if fork.shape.kind is :chance and written.probability is none and not written.is_left_out {
-      if name is some((text, span)) { check_not_probability(text, span) }
-      if branch.to is :fork(next) { check_not_probability(next.shape.name, next.shape.span) }
+    var names = List<(Text, Span)>()
+    if name is some(own) { names.push(own) }
+    if branch.to is :fork(next) { names.push((next.shape.name, next.shape.span)) }
+    for (text, span) in names {
+      if fork.shape.kind is :chance and written.probability is none and not written.is_left_out {
+        check_not_probability(text, span)
+      }
+
+      if written.cost is none { check_not_cost(text, span) }
     }
 
     cost = if written.cost is some((figure, span)) {
