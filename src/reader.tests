@@ -93,6 +93,11 @@ test "a cost that's been taken for a name is never left uncharged" {
   expect described("      30% cost $5k\n( )+------- $30k\n   +------- $15k") == "1:7: {doubt}"
 }
 
+test "an amount with a space in it is never the probability of the branch below" {
+  expect described("      50%\n( )+-- Win -- $3M\n   |  cost 0.5 M\n   +--------- 0")
+    == "3:7: this could be an amount or a probability: write it as in $0.5M or 50%, with two spaces before any name"
+}
+
 test "a figure in brackets that touches the first fan is taken for a circle, and reported" {
   expect described("(0.40)\n    +-- 1\n(Win)\n    +-- 2")
     == "1:1: a figure can't be on the line: put a probability above it, or a cost below it"
