@@ -84,3 +84,31 @@ expect not hints_at_probability(
 
 expect hints_at_cost(each("cost20k", "Go (cost ~1,500).", "Cost of bid: $5", "costs 20 000"))
 expect not hints_at_cost(each("", "Cost overrun", "Low cost 30%", "Low cost plan 2", "Costco $5k"))
+
+test "a number that's marked as money is a cost or is reported, however it's spaced" {
+  (before, after) = each(
+    ("cost ", ""),
+    ("Costs: ", ""),
+    ("$ ", ""),
+    ("USD ", ""),
+    ("", " €"),
+    ("", " M€"),
+    ("", " k"),
+    ("", " M"),
+    ("", " bn."),
+    ("about ", " Million"),
+    ("(cost ", " m)"),
+  )
+
+  phrase = "{before}{each("0.5", ".25", "1.0", "1/2")}{after}{each("", " extra")}"
+  found = read(phrase, each(between_outcomes, above_outcome)) catch _ { return }
+  expect found is [:cost(_)]
+}
+
+test "words beside a probability don't make it money" {
+  words = each("Low cost", "Cost overrun", "Plan B", "Win $5M", "Millions")
+  expect read("{words} {each("25%", "0.25", "p=0.25")}", above_outcome)
+    == [:probability(ratio(1, 4)), :name(words)]
+  expect read(each("25% B", "p=0.25 B", "B 0.25"), between_outcomes)
+    == [:probability(ratio(1, 4)), :name("B")]
+}
