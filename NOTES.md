@@ -36,7 +36,8 @@
 - A branch has at most one name, one probability and one cost. A square or a circle may have a single
   branch.
 - A percentage, a fraction or a decimal up to 1 among the words above a circle's branch is its
-  probability. On the line it's part of the name, as in `-- Down 5% --`.
+  probability. On the line it's part of the name, as in `-- Down 5% --`. It's reported if the words
+  beside it suggest money, as in `cost 5%`, `0.5 M` or `0.5 €`.
 - A probability isn't filled in if the branch's name, or that of the shape it leads to, might hold one,
   as in `-- Lose 50% --`. That's reported, and stops the whole file, unless there's a `?` above the
   line.

@@ -31,6 +31,7 @@ pub table Misfit        | message: Str {
   probability_below     | "a probability goes above its branch, not below it"
   probability_of_option | "a branch from a square has no probability, and its cost goes below it"
   not_a_probability     | "a probability is from 0 to 1, or from 0% to 100%, and a cost goes below"
+  amount_or_probability | "this could be an amount or a probability: write it as in $0.5M or 50%, with two spaces before any name"
   name_or_cost          | "this could be a name or the upper branch's cost: add a blank row"
 }
 
@@ -155,12 +156,33 @@ fn is_mistyped_figure(text: Str) -> Bool {
   if text.has(' ') { not chars.any(unicode.is_letter) } else { not unicode.is_letter(chars[0]) }
 }
 
+const multipliers: List<Text> = ["k", "m", "b", "mn", "bn", "thousand", "million", "billion"]
+const currency_codes: List<Text> = ["usd", "eur", "gbp", "jpy", "inr"]
+
+fn plain_word(word: Str) -> Text { word.trim_chars(ascii_set("():.,")).lower_ascii() }
+
+// As in €, M€ or USD, with no number of its own.
+fn is_currency_word(word: Str) -> Bool {
+  currency_codes.has(plain_word(word))
+    or not word.bytes.any(byte => byte.is_digit())
+      and word.char_list().any(glyph => unicode.category(glyph) is :currency_symbol)
+}
+
+// Whether the words beside this number suggest that it's money. In "Low cost 0.3" they don't.
+fn is_marked_as_money(words: [Str], at: Size) -> Bool {
+  if at == 1 and is_cost_label(plain_word(words[0])) { return true }
+  if words[at].has('%') or words[at].has('=') { return false }
+  if words.get(at - 1) is some(before) and is_currency_word(before) { return true }
+  words.get(at + 1) is some(next) and (is_currency_word(next) or multipliers.has(plain_word(next)))
+}
+
 // Reads a name, which may have a probability in it, as in "Win (30%)".
 fn place_words(words: [Str], neighbors: Neighbors) -> List<Note> {
   under = neighbors.under else fail Misfit.not_a_cost
   var notes = List<Note>(), name_words = List<Str>()
-  for word in words {
+  for at, word in words {
     if under is :chance and probability_among_words(word) is some(value) {
+      if is_marked_as_money(words, at) { fail Misfit.amount_or_probability }
       notes.push(:probability(value))
     } else {
       name_words.push(word)
