@@ -98,6 +98,13 @@ test "an amount with a space in it is never the probability of the branch below"
     == "3:7: this could be an amount or a probability: write it as in $0.5M or 50%, with two spaces before any name"
 }
 
+test "a ? in the place of a cost is never dropped" {
+  expect described("[ ]+-- Bid -- $30k\n   |   ?\n   +-- Pass -- $15k")
+    == "2:8: a ? can only stand for a probability, above a branch from a circle"
+  expect described("( )+-- Win -- 3\n   |  ?  70%\n   +--------- 0")
+    == "2:7: the branch below this already has a probability, and a cost can't be a ?"
+}
+
 test "a figure in brackets that touches the first fan is taken for a circle, and reported" {
   expect described("(0.40)\n    +-- 1\n(Win)\n    +-- 2")
     == "1:1: a figure can't be on the line: put a probability above it, or a cost below it"
