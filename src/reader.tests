@@ -148,6 +148,15 @@ test "a digit that's added anywhere shows in the tree, or is reported" {
   }
 }
 
+test "any mark that's written below a branch shows in the tree, or is reported" {
+  (shape, odds) = each(("[ ]", ""), ("( )", "50%"), ("( )", "0.5"), ("( )", "?"))
+  drawing = "{shape}+------------ 1\n   |  X  {odds}\n   +------------ 2\n      9  Y"
+  (slot, unused) = each(("X", "Y"), ("Y", "X"))
+  original = read_trees(drawing.replace("X", " ").replace("Y", " "))
+  mark = Char(u8(each(33..127)))
+  expect sample_trees(drawing.replace(unused, " ").replace(slot, "{mark}")) != original
+}
+
 test "a gap in a line never makes a different tree" {
   original = described(sample)
   expect original == "$[Bid-20:(Win@30%-40:500 Tie@20%:[:7 :8] Lose:-9) Pass:5]"
