@@ -45,6 +45,7 @@
   needs a cost below its line, even if that's 0. Otherwise it's reported.
 - Words between two branches name the lower one. If they hold any other number they're refused, since
   it could be the upper one's cost.
+- A `?` only stands for a probability. One that could only be a cost is reported.
 - A cost can't be negative, and a payoff can't touch its line, since either sign could be meant.
 - Commas group thousands, and `k`, `M` and `B` multiply, in either case. A tree may use one of the
   signs `$ € £ ¥ ₹`, which is then shown on all of its amounts.

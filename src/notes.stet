@@ -32,6 +32,7 @@ pub table Misfit        | message: Str {
   probability_of_option | "a branch from a square has no probability, and its cost goes below it"
   not_a_probability     | "a probability is from 0 to 1, or from 0% to 100%, and a cost goes below"
   amount_or_probability | "this could be an amount or a probability: write it as in $0.5M or 50%, with two spaces before any name"
+  stray_question_mark   | "a ? can only stand for a probability, above a branch from a circle"
   name_or_cost          | "this could be a name or the upper branch's cost: add a blank row"
 }
 
@@ -201,7 +202,8 @@ fn place_words(words: [Str], neighbors: Neighbors) -> List<Note> {
 pub fn read(phrase: Str, neighbors: Neighbors) -> List<Note> {
   if not neighbors.has_over and neighbors.under is none { fail Misfit.unattached }
   if phrase == "?" {
-    return if neighbors.under == :chance { [:left_out] } else { [] }
+    if neighbors.under != :chance { fail Misfit.stray_question_mark }
+    return [:left_out]
   }
 
   if neighbors.under is not none and is_result(phrase) { return [] }

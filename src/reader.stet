@@ -92,7 +92,15 @@ fn attach(edit branches: [Attached], note: Note, position: Position) {
       branch.probability = value
       branch.was_filled_in = note is :filled_in(_)
     }
-    :left_out => branch.is_left_out = true
+    :left_out => {
+      if position.over is not none and (branch.probability is not none or branch.is_left_out) {
+        fail span.problem(
+          "the branch below this already has a probability, and a cost can't be a ?"
+        )
+      }
+
+      branch.is_left_out = true
+    }
     :name(name) => {
       if branch.name is not none { fail span.problem(second_name) }
       branch.name = (name, span)
@@ -120,8 +128,9 @@ fn attach_phrases(sheet: Page, tracing: Tracing) -> List<Attached> {
     found.append(read_phrase(sheet, tracing, span)) catch problem { problems.push(problem) }
   }
 
-  // A number that's in doubt goes last, and takes whichever place is left.
-  found.sort_by(((note, _)) => note is :probability_or_cost(_))
+  // A ? has to see any probability that it contradicts. A number that's in doubt goes last, and
+  // takes whichever place is left.
+  found.sort_by(((note, _)) => (note is :probability_or_cost(_), note is :left_out))
   var branches = List.filled(tracing.branch_count, Attached {})
   for (note, position) in found {
     attach(edit branches, note, position) catch problem { problems.push(problem) }

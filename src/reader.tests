@@ -238,3 +238,8 @@ test "what's called a cost is reported wherever a name can go, unless the branch
   put_branch(edit drawn, branch)
   expect read_back(drawn, seed) == drawn
 }
+
+test "a probability can be edited in the output without moving what follows it" {
+  expect with_sibling("?   (filled in)  worth 0", "-".repeat(30)) == "(Win@30%:1 :0)"
+  expect with_sibling("70%   (filled in)  worth 0", "-".repeat(30)) == "(Win@30%:1 @70%:0)"
+}
