@@ -105,6 +105,13 @@ test "a ? in the place of a cost is never dropped" {
     == "2:7: the branch below this already has a probability, and a cost can't be a ?"
 }
 
+test "a probability that a word processor has turned into ½ is never overruled" {
+  expect with_sibling(each("Lose ½", "Lose 1 in 2"), "------------")
+    == "4:7: this could be a name or a probability: put the probability, or a ?, above the line"
+  expect described("[ ]+------- 1000\n   |  ５００\n   +------- 600")
+    .starts_with("2:7: expected one figure")
+}
+
 test "a figure in brackets that touches the first fan is taken for a circle, and reported" {
   expect described("(0.40)\n    +-- 1\n(Win)\n    +-- 2")
     == "1:1: a figure can't be on the line: put a probability above it, or a cost below it"
