@@ -250,3 +250,37 @@ test "a probability can be edited in the output without moving what follows it" 
   expect with_sibling("?   (filled in)  worth 0", "-".repeat(30)) == "(Win@30%:1 :0)"
   expect with_sibling("70%   (filled in)  worth 0", "-".repeat(30)) == "(Win@30%:1 @70%:0)"
 }
+
+test "a probability that can't be read is reported, wherever it is, and never filled in" {
+  seed = u32(each(0..60))
+  var (drawn, branch) = tree_and_branch(seed)
+  if branch.probability is none { return }
+  spelling = each(
+    "½",
+    "⅔",
+    "1\u{2044}2",
+    "０.５",
+    "５０％",
+    "٠.٥",
+    "1 / 2",
+    "1 in 2",
+    "2 out of 3",
+    "50 pct",
+    "odds 2:1",
+    "p 50",
+  )
+  branch.name = each(spelling, "No {spelling}")
+  branch.probability = none
+  put_branch(edit drawn, branch)
+
+  // The drawing may have a ? above the line, which says that this is just a name.
+  drawing = by_hand.drawing(drawn, seed).replace("?", " ")
+  expect sample_trees(drawing) is none
+}
+
+test "a number in any script is never the name of the branch below it" {
+  number = each("５００", "٥٠٠", "५००", "½", "fee ５", "fee ¾")
+  expect sample_trees("[ ]+--------- 1000\n   |  {number}\n   +--------- 600") is none
+}
+
+expect described("[ ]+--------- 1\n   |  CO₂ per m²\n   +--------- 2") == "[:1 CO₂ per m²:2]"
