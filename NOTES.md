@@ -39,7 +39,7 @@
   probability. On the line it's part of the name, as in `-- Down 5% --`. It's reported if the words
   beside it suggest money, as in `cost 5%`, `0.5 M` or `0.5 €`.
 - A probability isn't filled in if the branch's name, or that of the shape it leads to, might hold one,
-  as in `-- Lose 50% --`. That's reported, and stops the whole file, unless there's a `?` above the
+  as in `-- Lose 50% --`, `Lose ½` or `1 in 2`. That's reported, and stops the whole file, unless there's a `?` above the
   line.
 - If one of those names has the word `cost` and says how much, as in `-- Bid, cost $20k --`, the branch
   needs a cost below its line, even if that's 0. Otherwise it's reported.

@@ -110,20 +110,54 @@ fn probability_among_words(word: Str) -> Fraction? {
   }
 }
 
+// Respells numbers such as ５０％ and ½ in ASCII. That's only for finding them, and not for
+// reading.
+fn with_ascii_numbers(text: Str) -> Text {
+  text.char_list()
+    .map(glyph => {
+      if unicode.digit_value(glyph) is some(digit) { return "{digit}" }
+      is_part_of_number = glyph is '％' | '．' | '\u{ff0f}' | '\u{2044}' | '¼'..='¾' | '⅐'..='⅞'
+      if is_part_of_number { unicode.nfkc("{glyph}").replace("\u{2044}", "/") } else { "{glyph}" }
+    })
+    .join("")
+}
+
+fn has_digit(text: Str) -> Bool { with_ascii_numbers(text).bytes.any(byte => byte.is_digit()) }
+
+const probability_labels: List<Text> = ["p", "prob", "probability", "chance", "odds"]
+
 // Whether a name has something in it that could have been meant as a probability, even a mistyped
 // one. It errs toward yes.
 pub fn hints_at_probability(name: Str) -> Bool {
-  lower = name.lower_ascii()
-  if ["%", "％", "percent", "per cent"].any(sign => lower.contains(sign)) { return true }
-  lower.replace(" =", "=").words().any(word => {
-    if parse_word(word)?.form == :amount { return false }
-    word.trim_prefix("(").starts_with("p=") or numbers_in(word).any(is_part_of_one)
-  })
+  text = with_ascii_numbers(name).lower_ascii().replace(" =", "=")
+  if ["%", "percent", "per cent"].any(sign => text.contains(sign)) { return true }
+  has_spelled_out_share(text.replace(" out of ", " in ").words().map(plain_word))
+    or text.words().any(word => {
+      if parse_word(word)?.form == :amount { return false }
+      word.trim_prefix("(").starts_with("p=") or numbers_in(word).any(is_part_of_one)
+    })
+}
+
+// As in "1 in 3", "1 / 3", "30 pct" or "odds 2:1".
+fn has_spelled_out_share(words: [Text]) -> Bool {
+  for at in 0..words.size {
+    is_share = match words[at..] {
+      [top, "in" | "/", bottom, ..] if is_part_of_one("{top}/{bottom}") => true
+      [number, "pct", ..] => has_digit(number)
+      [label, number, ..] if probability_labels.has(label) => has_digit(number.first_bytes(1))
+      [word, ..] => word.ends_with("pct") and has_digit(word)
+      [] => false
+    }
+
+    if is_share { return true }
+  }
+
+  false
 }
 
 // Whether a name calls something a cost, and says how much. "Low cost 30%" doesn't.
 pub fn hints_at_cost(name: Str) -> Bool {
-  lower = name.lower_ascii()
+  lower = with_ascii_numbers(name).lower_ascii()
   words = lower.split_in(ascii_set(" :;=~()[]"))
     .map(word => word.trim_end_chars(ascii_set(".,")))
     .filter(word => word != "")
@@ -165,7 +199,7 @@ fn plain_word(word: Str) -> Text { word.trim_chars(ascii_set("():.,")).lower_asc
 // As in €, M€ or USD, with no number of its own.
 fn is_currency_word(word: Str) -> Bool {
   currency_codes.has(plain_word(word))
-    or not word.bytes.any(byte => byte.is_digit())
+    or not has_digit(word)
       and word.char_list().any(glyph => unicode.category(glyph) is :currency_symbol)
 }
 
@@ -191,7 +225,7 @@ fn place_words(words: [Str], neighbors: Neighbors) -> List<Note> {
   }
 
   name = name_words.join(" ")
-  if name.bytes.any(byte => byte.is_digit()) {
+  if has_digit(name) {
     if is_mistyped_figure(name) { fail Misfit.not_a_figure }
     if neighbors.has_over { fail Misfit.name_or_cost }
   }

@@ -82,6 +82,10 @@ expect not hints_at_probability(
   each("", "Tier 1", "Plan 2.5", "Open 24/7", "At $0.50", "0.5M units", "and/or...")
 )
 
+expect not hints_at_probability(
+  each("Win in 2027", "Sell 50 in 2 days", "Last chance", "Last chance $5k", "Buy / lease")
+)
+
 expect hints_at_cost(each("cost20k", "Go (cost ~1,500).", "Cost of bid: $5", "costs 20 000"))
 expect not hints_at_cost(each("", "Cost overrun", "Low cost 30%", "Low cost plan 2", "Costco $5k"))
 

@@ -273,7 +273,15 @@ test "a probability that can't be read is reported, wherever it is, and never fi
   branch.probability = none
   put_branch(edit drawn, branch)
 
-  // The drawing may have a ? above the line, which says that this is just a name.
+  // A ? above the line would say that this is just a name, so it's rubbed out. A bare cost of 0 or
+  // 1 in the same gap would then be the probability, so no cost is that small.
+  for other in all_branches(drawn) {
+    put_branch(edit drawn, sketch.Branch {
+      ..other,
+      cost: other.cost.map(cost => cost.add(fraction.whole(2))),
+    })
+  }
+
   drawing = by_hand.drawing(drawn, seed).replace("?", " ")
   expect sample_trees(drawing) is none
 }
