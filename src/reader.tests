@@ -112,6 +112,14 @@ test "a probability that a word processor has turned into ½ is never overruled"
     .starts_with("2:7: expected one figure")
 }
 
+test "a figure to the left of a root is never taken for its name" {
+  expect described("$20k --[ ]+-- $30k\n          +-- 0")
+    == "1:1: a figure can't be to the left of a root: put it beside a branch, or a name in the brackets"
+  expect described(
+    "[ ]+-- A -- 10\n   +-- B -- 12\n       5        [ ]+-- 3\n                   +-- 4"
+  ).starts_with("3:8: ")
+}
+
 test "a figure in brackets that touches the first fan is taken for a circle, and reported" {
   expect described("(0.40)\n    +-- 1\n(Win)\n    +-- 2")
     == "1:1: a figure can't be on the line: put a probability above it, or a cost below it"
