@@ -300,3 +300,35 @@ test "a number in any script is never the name of the branch below it" {
 }
 
 expect described("[ ]+--------- 1\n   |  CO₂ per m²\n   +--------- 2") == "[:1 CO₂ per m²:2]"
+
+test "wherever a second tree is put, the first keeps all that was drawn for it" {
+  first = """
+          Win 30%
+    ( )+------------ 10
+       |  Lose
+       +------------ 12
+          cost 5
+    """
+
+  (top, left) = (each(0..10), each(0..24))
+  var rows = "\n\n{first}\n\n\n\n\n".lines().map(line => Text(line))
+  if max(rows[top].size, rows[top + 1].size) > left { return }
+  rows[top] = rows[top].pad_end(left) + "[ ]+-- 3"
+  rows[top + 1] = rows[top + 1].pad_end(left) + "   +-- 4"
+
+  both = rows.join("\n")
+  is_apart = top == 0 or top > 6
+  if is_apart or sample_trees(both) is not none {
+    expect described(both).contains(described(first)) and described(both).contains("[:3 :4]")
+  }
+}
+
+test "any figure to the left of a root is reported, and any words there are its name" {
+  (before, after) = (each("", "Deal  "), each(" ", " --", "  Deal "))
+  tree = "[ ]+-- 1\n"
+  (figure, is_name) =
+    each(("$20k", false), ("500", false), ("(30%)", false), ("cost 5", false), ("Q3 2027", true))
+  title = "{before}{figure}{after}"
+  found = sample_trees("{title}{tree}{" ".repeat(title.size + 3)}+-- 2")
+  expect (found is not none) == is_name
+}
