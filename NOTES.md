@@ -49,7 +49,8 @@
 - A cost can't be negative, and a payoff can't touch its line, since either sign could be meant.
 - Commas group thousands, and `k`, `M` and `B` multiply, in either case. A tree may use one of the
   signs `$ € £ ¥ ₹`, which is then shown on all of its amounts.
-- Text to the left of a root is its name.
+- Text to the left of a root is its name. It's reported if it's a figure, or is directly above or below
+  another tree's branch.
 - `worth …` above a branch is skipped when it's read, and worked out again. Comments aren't copied to
   the output.
 - Every square is marked and reported, even one that the best plan never reaches.

@@ -44,7 +44,7 @@ fn is_result(phrase: Str) -> Bool {
 }
 
 // Reads a figure that may be in parentheses, and may have a label that says what it is.
-fn parse_word(word: Str) -> Figure? {
+pub fn parse_word(word: Str) -> Figure? {
   text = if word.starts_with("(") and word.ends_with(")") {
     word.trim_prefix("(").trim_suffix(")")
   } else {

@@ -1,6 +1,7 @@
 // Follows a drawing's lines from each root to its tips. It notes what each cell is used for, so
 // that whatever is left can be attached to a branch or reported.
 import ./figures { Figure }
+import ./notes
 import ./page { Page, Span, cell }
 import ./sketch { BranchId, Kind }
 import ./strokes { Heading, Shape, is_line }
@@ -232,6 +233,27 @@ fn Tracing.follow_branch(edit self, start: Span, leaves: Kind, depth: Int) -> Br
   }
 }
 
+// Nothing in a title is charged or attached, so it has to be just a name.
+fn Tracing.check_title(self, title: Span) {
+  var column = @sheet.skip_spaces(title.row, 0)
+  while column < title.to {
+    words = @sheet.phrase(title.row, column, at => at >= title.to)
+    if notes.parse_word(@sheet.text(words)) is not none {
+      fail words.problem(
+        "a figure can't be to the left of a root: put it beside a branch, or a name in the brackets"
+      )
+    }
+
+    for at in words.from..words.to {
+      if Heading.all.any(heading => @use_at(title.row + heading.step, at) is :branch(_, _)) {
+        fail words.problem("this could name a root or belong to another tree: add a blank row")
+      }
+    }
+
+    column = @sheet.skip_spaces(title.row, words.to)
+  }
+}
+
 // A root may have a line and a title to its left. Anything else there means that it's a part of
 // another tree that has come loose.
 fn Tracing.follow_tree(edit self, take root: Shape) -> Fork {
@@ -243,9 +265,11 @@ fn Tracing.follow_tree(edit self, take root: Shape) -> Fork {
     fail root.span.problem(not_joined)
   }
 
+  @check_title(title)
   @occupy(Span { row, from: 0, to: root.span.from })
-  root.name = "{@sheet.text(title)} {root.name}".words().list().join(" ")
-  @follow_fork(root, depth: 1)
+  var tree = @follow_fork(root, depth: 1)
+  tree.shape.name = "{@sheet.text(title)} {tree.shape.name}".words().list().join(" ")
+  tree
 }
 
 pub fn follow_trees(sheet: Page) -> Tracing {
