@@ -194,6 +194,23 @@ test "every value, mark and row that's printed is the one that was worked out" {
   expect lines.is_empty()
 }
 
+fn expect_same_again(drawing: Str) {
+  first = of(drawing, each(Style.all))
+  expect first.problems.is_empty()
+  expect of(first.output, :ascii) == of(drawing, :ascii)
+}
+
+test "the output can be run again when a name has a dash or brackets" {
+  expect_same_again(
+    each(
+      "      Win - 30%\n( )+------------ 100\n   +------------ 0",
+      "      (Win) 30%\n( )+------------ 100\n   +------------ 0",
+      "      (no bid)\n[ ]+------------ 100\n   +------------ 0",
+      "1) Launch ( )--- 100",
+    )
+  )
+}
+
 test "a lead that's too small to show still decides the choice" {
   lines = of("[ ]+-- A -- 1000.0000001\n   +-- B -- 1000.0000002", :ascii).output.lines()
   expect lines.filter(line => line.contains("worth ~1,000")).map(line => line.contains("(best)"))
