@@ -1,6 +1,7 @@
 // These tests go from a hand-drawn tree to the printed text, and compare every number and mark in
 // it with the slow model, and every row of its tables with the proved flips.
 import big
+import random
 import ./by_hand
 import ./flips { Flip }
 import ./fraction { Fraction, whole }
@@ -209,6 +210,34 @@ test "the output can be run again when a name has a dash or brackets" {
       "1) Launch ( )--- 100",
     )
   )
+}
+
+const name_parts: List<Text> = [
+  "Win", "Win", "5", " ", " ", "-", "=", "_", "(", ")", "[", "]", "(a)", "[b]", "+", "<", "/", "?",
+  ".", "#", "契",
+]
+
+// Each * is somewhere that a name can go.
+const name_places: List<Text> = [
+  "      *\n[ ]+------------------------------ 1\n   +-- 2",
+  "      * 30%\n( )+------------------------------ 1\n   +-- 2",
+  "      30% *\n( )+------------------------------ 1\n   +-- 2",
+  "      * ( 30% )\n( )+------------------------------ 1\n   +-- 2",
+  "      30% $ *k\n( )+------------------------------ 1\n   +-- 2",
+  "[ ]-- * -- 1\n   5",
+  "[ ]-- *  -- 1\n   5",
+  "[ ]--(*)-- 1",
+  "[ ]--[*]-- 1",
+  "* ( )-- 1",
+  "* [ ]-- 1",
+]
+
+test "whatever name is accepted, the output gives the same answer again" {
+  set_time_limit(120s)
+  var dice = random.new(u32(each(0..600))), written = ""
+  for _ in 0..=dice.below(4) { written += name_parts[dice.below(name_parts.size)] }
+  drawing = each(name_places).replace("*", written)
+  if of(drawing, :ascii).problems.is_empty() { expect_same_again(drawing) }
 }
 
 test "a lead that's too small to show still decides the choice" {
