@@ -51,6 +51,7 @@
   signs `$ € £ ¥ ₹`, which is then shown on all of its amounts.
 - Text to the left of a root is its name. It's reported if it's a figure, or is directly above or below
   another tree's branch.
+- A dash at either end of a name above a line is dropped, as in `Win - 30%`.
 - `worth …` above a branch is skipped when it's read, and worked out again. Comments aren't copied to
   the output.
 - Every square is marked and reported, even one that the best plan never reaches.

@@ -3,6 +3,7 @@ import unicode
 import ./figures { Figure }
 import ./fraction { Fraction, whole }
 import ./sketch { Kind }
+import ./strokes
 
 // The words that the redrawn tree puts around what it has worked out.
 pub const value_prefix = "worth "
@@ -211,6 +212,18 @@ fn is_marked_as_money(words: [Str], at: Size) -> Bool {
   words.get(at + 1) is some(next) and (is_currency_word(next) or multipliers.has(plain_word(next)))
 }
 
+// Drops what only set a name apart from its probability, as in "Win - 30%" or "Win ( 30% )". On a
+// line, that would be read as a gap or a shape.
+fn without_separators(words: [Str]) -> Text {
+  var kept = List<Text>()
+  for word in words.join(" ").replace("( )", " ").replace("[ ]", " ").words() {
+    if not kept.is_empty() or not strokes.is_dash(word) { kept.push(word) }
+  }
+
+  while kept.last() is some(word) and strokes.is_dash(word) { _ = kept.pop() }
+  kept.join(" ")
+}
+
 // Reads a name, which may have a probability in it, as in "Win (30%)".
 fn place_words(words: [Str], neighbors: Neighbors) -> List<Note> {
   under = neighbors.under else fail Misfit.not_a_cost
@@ -224,13 +237,13 @@ fn place_words(words: [Str], neighbors: Neighbors) -> List<Note> {
     }
   }
 
-  name = name_words.join(" ")
+  name = without_separators(name_words)
   if has_digit(name) {
-    if is_mistyped_figure(name) { fail Misfit.not_a_figure }
+    if is_mistyped_figure(name) or figures.parse(name) is not none { fail Misfit.not_a_figure }
     if neighbors.has_over { fail Misfit.name_or_cost }
   }
 
-  notes + [:name(name)]
+  if name.is_empty() { notes } else { notes + [:name(name)] }
 }
 
 pub fn read(phrase: Str, neighbors: Neighbors) -> List<Note> {

@@ -4,8 +4,10 @@
 // is made of its branches' bands, and forks of the same depth share a column.
 import ./figures
 import ./notes
-import ./page { text_width }
+import ./page { Page, text_width }
 import ./rollback { Branch, Fork }
+import ./sketch { Kind }
+import ./strokes
 
 pub table Style | line: Str | best_line: Str {
   box           | "─"       | "═"
@@ -54,9 +56,24 @@ data Placed {
 const rows_per_tip = 3
 const indent = 3  // from a trunk to the text above, on and below its branches
 
-fn shape_text(fork: Fork) -> Text {
-  name = if fork.name.is_empty() { " " } else { fork.name[..] }
-  if fork.kind is :choice { "[{name}]" } else { "({name})" }
+fn shape_text(kind: Kind, name: Str) -> Text {
+  inside = if name.is_empty() { " " } else { name }
+  if kind is :choice { "[{inside}]" } else { "({inside})" }
+}
+
+// A title such as "1) Launch" wouldn't read back from inside the brackets, so it stays outside.
+fn root_text(root: Fork) -> Text {
+  named = shape_text(root.kind, root.name)
+  sheet = Page(named) catch _ { panic("a name has no control characters") }
+  if strokes.possible_shape_at(sheet, 0, 0)?.name == root.name { return named }
+  "{root.name} {shape_text(root.kind, "")}"
+}
+
+// A name in brackets needs a second space after it, or the line would make it a square or a circle.
+fn name_on_line(name: Str) -> Text {
+  if name.is_empty() { return "" }
+  is_bracketed = name[0] is '(' | '[' and name[name.size - 1] is ')' | ']'
+  if is_bracketed { " {name}  " } else { " {name} " }
 }
 
 fn text_above(fork: Fork, branch: Branch, currency: Str) -> Text {
@@ -84,14 +101,14 @@ fn place(fork: Fork, currency: Str, edit height: Size) -> List<Placed> {
       }
       :fork(inner) => {
         branches = place(inner, currency, edit height)
-        (middle_row(branches), shape_text(inner), branches)
+        (middle_row(branches), shape_text(inner.kind, inner.name), branches)
       }
     }
 
     placed.push(Placed {
       row,
       above: text_above(fork, branch, currency),
-      name: branch.name,
+      name: name_on_line(branch.name),
       below: branch.cost.map(cost => "cost {figures.exact_amount(cost, currency)}") else "",
       is_best: fork.is_best(branch),
       end,
@@ -106,7 +123,7 @@ fn place(fork: Fork, currency: Str, edit height: Size) -> List<Placed> {
 fn measure(branches: [Placed], depth: Size, edit widths: List<Int>) {
   widths.grow_to(depth + 1, 0)
   for branch in branches {
-    name_width = text_width(branch.name) + 4
+    name_width = text_width(branch.name) + 2
     text = max(name_width, max(text_width(branch.above), text_width(branch.below)) + 1)
     shape = if branch.next.is_empty() { 0 } else { text_width(branch.end) + 1 }
     widths[depth] = max(widths[depth], indent + 1 + text + shape)
@@ -151,7 +168,7 @@ fn Canvas.draw_branch(edit self, branch: Placed, depth: Size) {
   if not branch.below.is_empty() { @rows[branch.row + 1].write(column + 1, branch.below) }
 
   edit row = @rows[branch.row]
-  if not branch.name.is_empty() { row.write(column, " {branch.name} ", fill: line) }
+  if not branch.name.is_empty() { row.write(column, branch.name, fill: line) }
   if branch.next.is_empty() {
     return row.write(@trunks[@trunks.size - 1], branch.end, fill: line)
   }
@@ -170,7 +187,7 @@ pub fn drawing(root: Fork, currency: Str, style: Style) -> Text {
   branches = place(root, currency, edit height)
   measure(branches, 0, edit widths)
 
-  stem = shape_text(root) + style.line
+  stem = root_text(root) + style.line
   var trunks: List<Int> = [text_width(stem)]
   for depth, width in widths { trunks.push(trunks[depth] + width) }
 

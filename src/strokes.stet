@@ -13,6 +13,9 @@ pub data Shape { kind: Kind, name: Text, span: Span }
 pub fn is_line(glyph: Char) -> Bool { glyph is '-' | '=' | '_' | '─' | '━' | '═' }
 pub fn is_arrowhead(glyph: Char) -> Bool { glyph is '>' | '<' | '◁' | '◀' | '▷' | '▶' }
 
+// Whether this word is nothing but a piece of a line.
+pub fn is_dash(word: Str) -> Bool { word.char_list().all(is_line) }
+
 // Whether a vertical line can pass through this glyph.
 pub fn is_upright(glyph: Char) -> Bool {
   glyph is '|' | '+' | '│' | '├' | '┤' | '┼' | '╞' | '╪' | '┃' | '┣' | '┫' | '╋' | '║' | '╠' | '╣'

@@ -199,7 +199,7 @@ fn Tracing.check_payoff(self, payoff: Figure, span: Span, gap: Int) {
 
 fn has_loose_dash(name: Str) -> Bool {
   words = name.words().list()
-  [words[0], words[words.size - 1]].any(word => word.char_list().all(is_line))
+  [words[0], words[words.size - 1]].any(strokes.is_dash)
 }
 
 fn Tracing.follow_branch(edit self, start: Span, leaves: Kind, depth: Int) -> Branch {
