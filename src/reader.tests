@@ -51,6 +51,11 @@ test "of two small bare numbers between outcomes, neither is guessed to be the p
     == "2:12: two numbers here could each be a probability or a cost: add a %, or the word cost"
 }
 
+test "a character that can't be seen doesn't break a drawing, or become a name" {
+  expect described("[ ]-- A\u{200b} --[ ]-+-- 1\n              +-- 2") == "[A:[:1 :2]]"
+  expect described("[ ]+------- 9\n   |  \u{3000}\n   +------- 3") == "[:9 :3]"
+}
+
 test "figures line up with wide characters and tabs" {
   expect described("[ ]-- 契約契約 --( )-- 9\n\t\t    1") == "[契約契約:(-1:9)]"
 }
