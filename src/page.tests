@@ -20,3 +20,16 @@ test "a phrase ends at two spaces, or where it's told to" {
 }
 
 expect Page("ok\na\u{1b}[0m") fails Problem { place: Place { line: 2, column: 2 }, .. }
+
+test "whatever looks blank on a screen is read as that many spaces" {
+  for code in 0xa0..0x10000 {
+    glyph = Char.of(u32(code)) else continue
+    width = unicode.char_width(glyph)
+    is_blank = width == 0 or unicode.category(glyph) is :space_separator
+    if not is_blank or glyph.is_unsafe_to_print() { continue }
+    for before in ["", " ", "\t"] {
+      page = Page("{before}{glyph} x")
+      expect page.rows[0].text == Page("{before}{" ".repeat(width)} x").rows[0].text
+    }
+  }
+}
