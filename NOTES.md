@@ -32,7 +32,8 @@
 - Text that can't be attached, or a line that can't be followed, stops the whole file, since it could
   belong to any tree.
 - A figure belongs to a branch if it shares a column with that branch's horizontal line. Columns are
-  those of a terminal, with a tab stop at every eighth.
+  those of a terminal, with a tab stop at every eighth. Any kind of space is a space, and a character
+  with no width is dropped, unless it's part of a letter or an emoji.
 - A branch has at most one name, one probability and one cost. A square or a circle may have a single
   branch.
 - A percentage, a fraction or a decimal up to 1 among the words above a circle's branch is its

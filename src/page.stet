@@ -34,6 +34,11 @@ fn is_comment(line: Str) -> Bool {
   line.words().first() is some(word) and word.bytes.all(byte => byte == '#')
 }
 
+// Whether this is some kind of space, or takes no room at all.
+fn is_blank(glyph: Char) -> Bool {
+  unicode.category(glyph) is :space_separator or unicode.char_width(glyph) == 0
+}
+
 fn lay_out(line: Str, row_number: Int) -> Row {
   var row = Row {}
   if is_comment(line) { return row }
@@ -41,10 +46,10 @@ fn lay_out(line: Str, row_number: Int) -> Row {
     (glyph, _) = grapheme.bytes.decode_char(0) else panic("a grapheme has a character")
     if glyph == '\t' {
       for _ in 0..tab_width - row.glyphs.size % tab_width { row.push(" ", ' ') }
-    } else if grapheme == "\u{a0}" {
-      row.push(" ", ' ')
     } else if glyph.is_unsafe_to_print() {
       fail cell(row_number, row.glyphs.size).problem("there's a control character here")
+    } else if grapheme.size > 1 and is_blank(glyph) and grapheme.char_list().all(is_blank) {
+      for _ in 0..grapheme.char_list().sum(unicode.char_width) { row.push(" ", ' ') }
     } else {
       row.push(grapheme, glyph)
     }
