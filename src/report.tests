@@ -67,6 +67,18 @@ test "a probability moves against the others in proportion" {
     .has("probability of Bid > branch 1 | 50% | ~14.29% | down ~35.71 points | Pass")
 }
 
+test "a rounded flip point is on the same side of its estimate as the true one" {
+  drawing = """
+              99.999%
+    [ ]+--( )+-------- 0
+       |     +-------- -25,000
+       +-- B -- -1
+    """
+
+  expect reported(drawing)
+    .has("probability of branch 1 > branch 1 | 99.999% | 99.996% | down 0.003 points | B")
+}
+
 test "branches with the same name are told apart" {
   drawing = """
     [ ]+-- A --[ ]+-- Win -- 4
