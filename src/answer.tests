@@ -131,15 +131,27 @@ fn expect_row(row: Str, flip: Flip, decision: sketch.Fork, currency: Str) {
   is_share = flip.estimate is :probability
   (scale, sign) = if is_share { (whole(100), "") } else { (whole(1), currency) }
   expect_number(between(point, "", if is_share { "%" } else { "" }), flip.point.mul(scale), sign)
+  shown = figures.parse(point.trim_prefix("~"))?.value else panic("{point} isn't a number")
   if flip.point == flip.now {
     expect move == "any {flip.direction.name}"
+    expect point == now or now.has('/')
     return
   }
 
+  expect shown != flip.now and shown.is_below(flip.now) == flip.point.is_below(flip.now)
   distance = flip.point.sub(flip.now).abs().mul(scale)
   unit = if not is_share { "" } else if distance == whole(1) { " point" } else { " points" }
   way = if flip.now.is_below(flip.point) { "up " } else { "down " }
   expect_number(between(move, way, unit), distance, sign)
+}
+
+fn report_lines(output: Str) -> Deque<Text> {
+  var lines = Deque<Text>()
+  for line in output.lines() {
+    if line.strip_prefix("# ") is some(words) { lines.push_back(words.trim()) }
+  }
+
+  lines
 }
 
 fn next_line(edit lines: Deque<Text>) -> Text {
@@ -177,11 +189,7 @@ test "every value, mark and row that's printed is the one that was worked out" {
   expect found.problems.is_empty()
   expect_drawing(drawn, printed_branches(found.output), currency)
 
-  var lines = Deque<Text>()
-  for line in found.output.lines() {
-    if line.strip_prefix("# ") is some(words) { lines.push_back(words.trim()) }
-  }
-
+  var lines = report_lines(found.output)
   if drawn.kind is :chance {
     average = between(next_line(edit lines), "At the start: worth ", " on average.")
     expect_number(average, model_value(helpers.branch(:fork(drawn))), currency)
@@ -193,6 +201,20 @@ test "every value, mark and row that's printed is the one that was worked out" {
   }
 
   expect lines.is_empty()
+}
+
+test "however close a choice is, each flip point is shown on its own side of the estimate" {
+  close = ["0.99999", "0.999996", "0.9999949", "0.333333", "0.33333349", "0.00001", "0.000010001"]
+  (share, sure) = (each(close), each(close))
+  input = """
+                     {share}
+    [ ]+-- B0 --( )+-- B1 -- 1
+       |           +-- B2 -- 0
+       +-- B3 -- {sure}
+    """
+
+  var lines = report_lines(of(input, :ascii).output)
+  expect_report(reader.read_trees(input)[0].root, "At the start", edit lines, "")
 }
 
 fn expect_same_again(drawing: Str) {
