@@ -61,4 +61,4 @@
 - A flip point is where another option draws level, even if it can never get ahead. For a choice
   that's tied now, it's the last value at which the same options are tied.
 - Numbers from the drawing are shown in full. Others are rounded to two places, or to four digits if
-  that shows more.
+  that shows more. A flip point gets more places if it needs them to show which way its estimate moves.

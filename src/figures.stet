@@ -134,6 +134,13 @@ pub fn rounded_amount(value: Fraction, currency: Str) -> Text {
   number_text(value, rounding_places(value), currency)
 }
 
+// Writes where a move from `start` ends, with enough places to show which way it went.
+pub fn rounded_end(end: Fraction, start: Fraction, currency: Str) -> Text {
+  if end == start and fits_places(end, most_places(end)) { return exact_amount(end, currency) }
+  first_digit_of_move = rounding_places(end.sub(start)) - 3
+  number_text(end, max(rounding_places(end), first_digit_of_move), currency)
+}
+
 // Writes a percentage, or a fraction such as 1/3 if no percentage is exact.
 pub fn exact_probability(value: Fraction) -> Text {
   percent = value.mul(whole(100))

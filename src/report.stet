@@ -3,7 +3,7 @@
 import unicode
 import ./figures
 import ./flips { Flip }
-import ./fraction { Fraction }
+import ./fraction { Fraction, whole }
 import ./rollback { Branch, Fork }
 import ./sketch { BranchId }
 
@@ -67,11 +67,15 @@ fn Report.row(self, flip: Flip, favored: Str) -> List<Text> {
     points = figures.rounded_percent(distance)
     (
       figures.exact_probability(flip.now),
-      figures.rounded_percent(flip.point) + "%",
+      figures.rounded_end(flip.point.mul(whole(100)), flip.now.mul(whole(100)), "") + "%",
       if points == "1" { "1 point" } else { "{points} points" },
     )
   } else {
-    (figures.exact_amount(flip.now, @currency), @amount(flip.point), @amount(distance))
+    (
+      figures.exact_amount(flip.now, @currency),
+      figures.rounded_end(flip.point, flip.now, @currency),
+      @amount(distance),
+    )
   }
 
   way = if flip.direction is :rise { "up" } else { "down" }
