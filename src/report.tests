@@ -94,6 +94,11 @@ test "branches with the same name are told apart" {
   expect lines.has("After B: B > Win is the only option, worth 1.")
 }
 
+test "a name that looks like a made-up label doesn't stand for two branches" {
+  expect reported("[ ]+-- branch 2 -- 1\n   +-- 2")[0]
+    == "At the start: choose branch 2*, worth 2. That's 1 more than branch 2."
+}
+
 test "no two branches go by the same label" (seed: u32, is_deep: Bool) {
   root = rollback.work_back(any_tree(seed, is_deep))
   var counts = Map<Text, Int>(), labels = Map<BranchId, Text>()
