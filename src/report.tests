@@ -1,5 +1,6 @@
 import ./helpers { any_tree }
 import ./reader
+import ./sketch
 
 // Returns the report's lines, without their comment marks, padding and blank lines.
 fn reported(drawing: Str) -> List<Text> {
@@ -99,12 +100,24 @@ test "a name that looks like a made-up label doesn't stand for two branches" {
     == "At the start: choose branch 2*, worth 2. That's 1 more than branch 2."
 }
 
-test "no two branches go by the same label" (seed: u32, is_deep: Bool) {
-  root = rollback.work_back(any_tree(seed, is_deep))
+fn distinct_labels(drawn: sketch.Fork) -> List<Text> {
+  root = rollback.work_back(drawn)
   var counts = Map<Text, Int>(), labels = Map<BranchId, Text>()
   count_names(root, edit counts)
   label_branches(root, "", counts, edit labels)
   expect Set.of(labels.values()).size == counts.values().sum()
+  labels.values()
+}
+
+test "no two branches go by the same label" (seed: u32, is_deep: Bool) {
+  _ = distinct_labels(any_tree(seed, is_deep))
+}
+
+test "labels differ even if a branch is named with another's label" {
+  var drawn = any_tree(u32(each(0..100)), is_deep: false)
+  label = each(distinct_labels(drawn))
+  drawn.branches[each(0..drawn.branches.size)].name = label
+  _ = distinct_labels(drawn)
 }
 
 expect reported("          51%\n[ ]+--( )+---- 2\n   |     +---- 0\n   +-- B -- 1")
