@@ -55,6 +55,8 @@
 - A dash at either end of a name above a line is dropped, as in `Win - 30%`.
 - `worth …` above a branch is skipped when it's read, and worked out again. Comments aren't copied to
   the output.
+- In the report, a branch goes by its name if that's unique, and otherwise by the way to it, as in
+  `Bid > branch 2`. A `*` is added if another branch goes by that already.
 - Every square is marked and reported, even one that the best plan never reaches.
 - A probability only moves between 0 and 1, and a cost no lower than 0. A cost that wasn't drawn isn't
   an estimate.

@@ -14,29 +14,44 @@ fn count_names(fork: Fork, edit counts: Map<Text, Int>) {
   }
 }
 
-// A branch goes by its name if that's unique in the tree, and otherwise by the way to it.
-fn label_branches(
-  fork: Fork,
-  prefix: Str,
+type Labeling {
   counts: Map<Text, Int>,
-  edit labels: Map<BranchId, Text>,
-) {
+  made_up: Set<Text> = Set(),
+  labels: Map<BranchId, Text> = Map(),
+}
+
+// A name may happen to look like a label, as "branch 2" does, so stars are added until it's new.
+fn Labeling.make_up(edit self, take label: Text) -> Text {
+  while @counts.get(label) == 1 or @made_up.has(label) { label += "*" }
+  @made_up.add(label)
+  label
+}
+
+// A branch goes by its name if that's unique in the tree, and otherwise by the way to it.
+fn Labeling.add_branches(edit self, fork: Fork, prefix: Str) {
   var siblings = Map<Text, Int>()
   for branch in fork.branches { siblings.increment(branch.name) }
   for at, branch in fork.branches {
     label = if branch.name.is_empty() {
-      "{prefix}branch {at + 1}"
-    } else if counts[branch.name] == 1 {
+      @make_up("{prefix}branch {at + 1}")
+    } else if @counts[branch.name] == 1 {
       branch.name
     } else if siblings[branch.name] == 1 {
-      prefix + branch.name
+      @make_up(prefix + branch.name)
     } else {
-      "{prefix}{branch.name} (branch {at + 1})"
+      @make_up("{prefix}{branch.name} (branch {at + 1})")
     }
 
-    if branch.to is :fork(next) { label_branches(next, "{label} > ", counts, edit labels) }
-    labels[branch.id] = label
+    if branch.to is :fork(next) { @add_branches(next, "{label} > ") }
+    @labels[branch.id] = label
   }
+}
+
+fn label_branches(root: Fork) -> Map<BranchId, Text> {
+  var labeling = Labeling { counts: Map() }
+  count_names(root, edit labeling.counts)
+  labeling.add_branches(root, "")
+  labeling.labels
 }
 
 type Report {
@@ -143,11 +158,7 @@ fn Report.add_later_decisions(edit self, fork: Fork) {
 }
 
 pub fn of(root: Fork, currency: Str) -> Text {
-  var counts = Map<Text, Int>(), labels = Map<BranchId, Text>()
-  count_names(root, edit counts)
-  label_branches(root, "", counts, edit labels)
-
-  var report = Report { labels, currency }
+  var report = Report { labels: label_branches(root), currency }
   title = if root.name.is_empty() { "At the start" } else { root.name[..] }
   match root.kind {
     :choice => report.add_decision(root, title)

@@ -102,9 +102,9 @@ test "a name that looks like a made-up label doesn't stand for two branches" {
 
 fn distinct_labels(drawn: sketch.Fork) -> List<Text> {
   root = rollback.work_back(drawn)
-  var counts = Map<Text, Int>(), labels = Map<BranchId, Text>()
+  var counts = Map<Text, Int>()
   count_names(root, edit counts)
-  label_branches(root, "", counts, edit labels)
+  labels = label_branches(root)
   expect Set.of(labels.values()).size == counts.values().sum()
   labels.values()
 }
