@@ -230,6 +230,7 @@ test "the output can be run again when a name has a dash or brackets" {
       "      (Win) 30%\n( )+------------ 100\n   +------------ 0",
       "      (no bid)\n[ ]+------------ 100\n   +------------ 0",
       "1) Launch ( )--- 100",
+      "      [☺]\u{fe0f}\n[ ]------------ 100",
     )
   )
 }

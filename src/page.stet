@@ -30,13 +30,15 @@ fn Row.push(edit self, grapheme: Str, glyph: Char) {
   @text.add(grapheme)
 }
 
-fn is_comment(line: Str) -> Bool {
-  line.words().first() is some(word) and word.bytes.all(byte => byte == '#')
-}
+fn is_space(glyph: Char) -> Bool { glyph == '\t' or unicode.category(glyph) is :space_separator }
 
 // Whether this is some kind of space, or takes no room at all.
-fn is_blank(glyph: Char) -> Bool {
-  unicode.category(glyph) is :space_separator or unicode.char_width(glyph) == 0
+fn is_blank(glyph: Char) -> Bool { is_space(glyph) or unicode.char_width(glyph) == 0 }
+
+fn is_comment(line: Str) -> Bool {
+  (_, text) = unicode.split_prefix_where(line, is_blank)
+  (word, _) = unicode.split_prefix_where(text, glyph => not is_space(glyph))
+  word != "" and word.bytes.all(byte => byte == '#')
 }
 
 fn lay_out(line: Str, row_number: Int) -> Row {

@@ -13,6 +13,8 @@ test "a comment is blank, but still counts as a line" {
   expect page.width(0) == 0 and page.glyph(1, 0) == '#'
 }
 
+expect Page(each("#\u{a0}[ ]--", "\u{3000}#\u{3000}(")).width(0) == 0
+
 test "a phrase ends at two spaces, or where it's told to" {
   page = Page("Bid low  30%")
   expect page.text(page.phrase(0, 0, _ => false)) == "Bid low"

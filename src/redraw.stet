@@ -72,8 +72,7 @@ fn root_text(root: Fork) -> Text {
 // A name in brackets needs a second space after it, or the line would make it a square or a circle.
 fn name_on_line(name: Str) -> Text {
   if name.is_empty() { return "" }
-  is_bracketed = name[0] is '(' | '[' and name[name.size - 1] is ')' | ']'
-  if is_bracketed { " {name}  " } else { " {name} " }
+  if name[0] is '(' | '[' { " {name}  " } else { " {name} " }
 }
 
 fn text_above(fork: Fork, branch: Branch, currency: Str) -> Text {
