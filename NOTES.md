@@ -43,7 +43,8 @@
   as in `-- Lose 50% --`, `Lose ½` or `1 in 2`. That's reported, and stops the whole file, unless there's a `?` above the
   line.
 - If one of those names has the word `cost` and says how much, as in `-- Bid, cost $20k --`, the branch
-  needs a cost below its line, even if that's 0. Otherwise it's reported.
+  needs a cost below its line, even if that's 0. Otherwise it's reported, as such a name on a root
+  always is.
 - Words between two branches name the lower one. If they hold any other number they're refused, since
   it could be the upper one's cost.
 - A `?` only stands for a probability. One that could only be a cost is reported.

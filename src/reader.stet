@@ -224,6 +224,12 @@ fn read_page(sheet: Page) -> List<sketch.Tree> {
   attached = attach_phrases(sheet, tracing)
   var trees = List<sketch.Tree>()
   for fork in tracing.roots {
+    if notes.hints_at_cost(fork.shape.name) {
+      fail fork.shape.span.problem(
+        "this could be a name or a cost: put a cost below a branch, or a title in a comment"
+      )
+    }
+
     var currency = ""
     root = assemble(fork, attached, edit currency)
     trees.push(sketch.Tree { root, currency })

@@ -264,6 +264,11 @@ test "a probability can be edited in the output without moving what follows it" 
   expect with_sibling("70%   (filled in)  worth 0", "-".repeat(30)) == "(Win@30%:1 @70%:0)"
 }
 
+test "a root has no branch to charge, so its name can't hold a cost" {
+  expect described(each("Invest, cost $20k --[ ]-- 1", "[Invest (cost $20k)]-- 1"))
+    .ends_with("this could be a name or a cost: put a cost below a branch, or a title in a comment")
+}
+
 test "a probability that can't be read is reported, wherever it is, and never filled in" {
   seed = u32(each(0..60))
   var (drawn, branch) = tree_and_branch(seed)
