@@ -2,6 +2,7 @@
 // it's reported.
 import ./figures { Figure }
 import ./fraction { Fraction }
+import ./hints
 import ./notes { Neighbors, Note }
 import ./page { Page, Span }
 import ./sketch { BranchId, Kind, Problem }
@@ -156,7 +157,7 @@ fn amount(figure: Figure, span: Span, edit currency: Text) -> Fraction {
 
 // Filling in a branch's probability would overrule one that's been taken for part of a name.
 fn check_not_probability(name: Str, span: Span) {
-  if notes.hints_at_probability(name) {
+  if hints.at_probability(name) {
     fail span.problem(
       "this could be a name or a probability: put the probability, or a ?, above the line"
     )
@@ -165,7 +166,7 @@ fn check_not_probability(name: Str, span: Span) {
 
 // A branch would go uncharged if its cost had been taken for part of a name.
 fn check_not_cost(name: Str, span: Span) {
-  if notes.hints_at_cost(name) {
+  if hints.at_cost(name) {
     fail span.problem("this could be a name or a cost: put the cost, or a 0, below the line")
   }
 }
@@ -224,7 +225,7 @@ fn read_page(sheet: Page) -> List<sketch.Tree> {
   attached = attach_phrases(sheet, tracing)
   var trees = List<sketch.Tree>()
   for fork in tracing.roots {
-    if notes.hints_at_cost(fork.shape.name) {
+    if hints.at_cost(fork.shape.name) {
       fail fork.shape.span.problem(
         "this could be a name or a cost: put a cost below a branch, or a title in a comment"
       )

@@ -1,0 +1,99 @@
+// Spots what could have been meant as a figure among words, so that it's reported and not misread.
+// Nothing here ever gives a figure its value.
+import unicode
+import ./notes
+
+// Respells numbers such as ５０％ and ½ in ASCII. That's only for finding them, and not for
+// reading.
+fn with_ascii_numbers(text: Str) -> Text {
+  text.char_list()
+    .map(glyph => {
+      if unicode.digit_value(glyph) is some(digit) { return "{digit}" }
+      is_part_of_number = glyph is '％' | '．' | '\u{ff0f}' | '\u{2044}' | '¼'..='¾' | '⅐'..='⅞'
+      if is_part_of_number { unicode.nfkc("{glyph}").replace("\u{2044}", "/") } else { "{glyph}" }
+    })
+    .join("")
+}
+
+pub fn has_digit(text: Str) -> Bool { with_ascii_numbers(text).bytes.any(byte => byte.is_digit()) }
+
+const probability_labels: List<Text> = ["p", "prob", "probability", "chance", "odds"]
+
+// Whether a name has something in it that could have been meant as a probability, even a mistyped
+// one. It errs toward yes.
+pub fn at_probability(name: Str) -> Bool {
+  text = with_ascii_numbers(name).lower_ascii().replace(" =", "=")
+  if ["%", "percent", "per cent"].any(sign => text.contains(sign)) { return true }
+  has_spelled_out_share(text.replace(" out of ", " in ").words().map(plain_word))
+    or text.words().any(word => {
+      if notes.parse_word(word)?.form == :amount { return false }
+      word.trim_prefix("(").starts_with("p=") or numbers_in(word).any(is_part_of_one)
+    })
+}
+
+// As in "1 in 3", "1 / 3", "30 pct" or "odds 2:1".
+fn has_spelled_out_share(words: [Text]) -> Bool {
+  for at in 0..words.size {
+    is_share = match words[at..] {
+      [top, "in" | "/", bottom, ..] if is_part_of_one("{top}/{bottom}") => true
+      [number, "pct", ..] => has_digit(number)
+      [label, number, ..] if probability_labels.has(label) => has_digit(number.first_bytes(1))
+      [word, ..] => word.ends_with("pct") and has_digit(word)
+      [] => false
+    }
+
+    if is_share { return true }
+  }
+
+  false
+}
+
+// Whether a name calls something a cost, and says how much. "Low cost 30%" doesn't.
+pub fn at_cost(name: Str) -> Bool {
+  lower = with_ascii_numbers(name).lower_ascii()
+  words = lower.split_in(ascii_set(" :;=~()[]"))
+    .map(word => word.trim_end_chars(ascii_set(".,")))
+    .filter(word => word != "")
+  has_amount = words.any(word => notes.parse_word(word)?.form == :amount)
+  for at, word in words {
+    if word.starts_with("cost") and notes.parse_word(word) is not none { return true }
+    if not is_cost_label(word) { continue }
+    if has_amount or words.get(at + 1) is some(next) and notes.parse_word(next)?.form == :bare {
+      return true
+    }
+  }
+
+  false
+}
+
+fn is_cost_label(word: Str) -> Bool { word is "cost" | "costs" }
+
+fn numbers_in(word: Str) -> List<Text> {
+  runs = word.bytes.split_where(byte => not byte.is_digit() and not ".,/".has(byte))
+  runs.map(run => Text(run.utf8_lossy().trim_end_chars(ascii_set(".,/"))))
+}
+
+// As in 0.5, 0,5 or 1/2, but not a whole number.
+fn is_part_of_one(number: Str) -> Bool {
+  number.starts_with("0,") or notes.probability_among_words(number) is not none
+}
+
+const multipliers: List<Text> = ["k", "m", "b", "mn", "bn", "thousand", "million", "billion"]
+const currency_codes: List<Text> = ["usd", "eur", "gbp", "jpy", "inr"]
+
+fn plain_word(word: Str) -> Text { word.trim_chars(ascii_set("():.,")).lower_ascii() }
+
+// As in €, M€ or USD, with no number of its own.
+fn is_currency_word(word: Str) -> Bool {
+  currency_codes.has(plain_word(word))
+    or not has_digit(word)
+      and word.char_list().any(glyph => unicode.category(glyph) is :currency_symbol)
+}
+
+// Whether the words beside this number suggest that it's money. In "Low cost 0.3" they don't.
+pub fn is_marked_as_money(words: [Str], at: Size) -> Bool {
+  if at == 1 and is_cost_label(plain_word(words[0])) { return true }
+  if words[at].has('%') or words[at].has('=') { return false }
+  if words.get(at - 1) is some(before) and is_currency_word(before) { return true }
+  words.get(at + 1) is some(next) and (is_currency_word(next) or multipliers.has(plain_word(next)))
+}
