@@ -13,7 +13,16 @@
   or `?`. Otherwise it's the upper branch's cost. If two numbers could each be that probability,
   they're reported. A `%`, a currency sign or the word `cost` settles it.
 - **Is an amount or a whole number in a name a figure?** No. `Bid $500` has no cost, and `Tier 1` or
-  `Lose 50` has no probability. They're printed as names.
+  `Lose 50` has no probability. They're printed as names, with no warning. So `Pursue ($20k)` is never
+  charged, and beside a 30%, `Lose 50` is filled in as 70%. Reporting them would refuse ordinary names,
+  unless each had a `0` below it or a `?` above it.
+- **Is a percentage in an option's name a mistake?** No, since `Discount 10%` is a name. So a square
+  that's drawn in place of a circle, with `Win 30%` and `Lose 70%`, is worked out as a choice.
+- **Whose are words that are below one branch and above another?** The lower one's, if it has no name.
+  So `cost TBD` names it, and `fee 5%` gives an outcome its probability too. Refusing them would mean
+  a blank row over every name that's above a line.
+- **Should a long label be cut short?** It isn't. A branch with no name of its own goes by the whole
+  way to it, so a path of 5,000 unnamed squares prints 275 MB. A line number would be shorter.
 - **Does a branch's value include costs that were paid to its left?** No. It's the value of what
   follows, less the branch's own cost.
 
@@ -32,16 +41,16 @@
 - Text that can't be attached, or a line that can't be followed, stops the whole file, since it could
   belong to any tree.
 - A figure belongs to a branch if it shares a column with that branch's horizontal line. Columns are
-  those of a terminal, with a tab stop at every eighth. Any kind of space is a space, and a character
-  with no width is dropped, unless it's part of a letter or an emoji.
+  those of a terminal, with a tab stop at every eighth. Any kind of space is a space, and a
+  character with no width is dropped, unless it's part of a letter or an emoji.
 - A branch has at most one name, one probability and one cost. A square or a circle may have a single
   branch.
 - A percentage, a fraction or a decimal up to 1 among the words above a circle's branch is its
   probability. On the line it's part of the name, as in `-- Down 5% --`. It's reported if the words
   beside it suggest money, as in `cost 5%`, `0.5 M` or `0.5 €`.
 - A probability isn't filled in if the branch's name, or that of the shape it leads to, might hold one,
-  as in `-- Lose 50% --`, `Lose ½` or `1 in 2`. That's reported, and stops the whole file, unless there's a `?` above the
-  line.
+  as in `-- Lose 50% --`, `Lose ½` or `1 in 2`. That's reported, and stops the whole file, unless
+  there's a `?` above the line.
 - If one of those names has the word `cost` and says how much, as in `-- Bid, cost $20k --`, the branch
   needs a cost below its line, even if that's 0. Otherwise it's reported, as such a name on a root
   always is.
@@ -64,4 +73,4 @@
 - A flip point is where another option draws level, even if it can never get ahead. For a choice
   that's tied now, it's the last value at which the same options are tied.
 - Numbers from the drawing are shown in full. Others are rounded to two places, or to four digits if
-  that shows more. A flip point gets more places if it needs them to show which way its estimate moves.
+  that shows more. A flip point gets more places if it needs them to show which way it is.

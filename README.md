@@ -86,20 +86,23 @@ These are proved for every tree:
 - An option counts as best exactly when no other option is worth more, so equal ones both do, in any
   order.
 - Every fraction is in lowest terms, so two that are equal in value are never told apart.
-- Give any one payoff, cost or probability any new value that it can have. The set of best options
-  changes exactly when that value reaches a flip point that was found for it (or, to break a tie,
-  passes it). The options that the flip favors are then best. So an estimate with no flip point can't
-  change the choice. This supposes that no two branches were given the same id, which is only tested.
+- Give any one payoff, probability or drawn cost any new value that it can have, with an event's other
+  probabilities keeping their proportions. The set of best options changes exactly when that value
+  reaches a flip point that was found for it (or, to break a tie, passes it). The options that the flip
+  favors are then best. So an estimate with no flip point can't change the choice, though a cost that
+  you didn't draw still could. This supposes that no two branches were given the same id, which is only
+  tested.
 
 These are only tested:
 - Reading the drawing, and giving each figure to its own branch. Generated trees are drawn as if by
   hand, with sloping lines, cramped rows and bare figures, and have to read back exactly. There are
   also sketches, and damaged copies of one.
-- Reporting text that could be misread, such as a probability in a name, and saying where it is. That
-  goes for naming each rejected event too.
+- Reporting text that could be misread, such as a probability or a labeled cost in a name, and saying
+  where it is. That goes for naming each rejected event too. An amount with no label, as in
+  `-- Bid $500 --`, is just part of the name.
 - Printing. On generated trees, each value, mark and verdict is compared with a slow model that adds up
   every path of every plan, and each row of a table with its flip point. That covers rounding, and the
-  Now and Move columns. Redrawn trees are also read back.
+  Now and Move columns. Redrawn trees are also read back, with odd names too.
 - The limit of 5,000 squares and circles on a path, and the exit codes.
 
 The model checks the values and the flip points as well, with up to nine forks on a path. No rule rests
