@@ -113,3 +113,49 @@ test "a reader that goes away ends the tool with 141" with scenarios {
     expect process.wait_for_exit(1m) == 141
   })
 }
+
+// The answer is a drawing too, so it has to give itself again.
+fn expect_answer(args: Str, drawing: Str, expected: Str) {
+  with_tool(() => {
+    expect run_command(args, input: drawing) == CommandResult { stdout: expected }
+    expect run_command(args, input: expected) == CommandResult { stdout: expected }
+  })
+}
+
+test "an amount in a name isn't charged, and the report says so" with scenarios {
+  expect_answer("--ascii", amount_in_name, amount_in_name_answer)
+}
+
+const amount_in_name = """
+                                    30%
+                                +-- Win ---- $50,000
+      +-- Pursue ($20k) ----( )-+
+      |                         +-- Lose --- $0
+  [ ]-+
+      +-- Walk away ------------------------ $0
+  """
+
+const amount_in_name_answer = """
+                                       30%  worth $50,000
+          worth $15,000 (best)     +-- Win ---------------------- $50,000
+      +== Pursue ($20k) =======( )-+
+      |                            |   70% (filled in)  worth $0
+  [ ]-+                            +-- Lose --------------------- $0
+      |
+      |   worth $0
+      +-- Walk away --------------------------------------------- $0
+
+  # Note: the amount in "Pursue ($20k)" is only part of a name. A cost goes below its branch.
+  #
+  # At the start: choose Pursue ($20k), worth $15,000. That's $15,000 more than Walk away.
+  #
+  #   Estimate                 Now      Flips at  Move              In favor of
+  #   probability of Win       30%            0%  down 30 points    Walk away
+  #   payoff of Win        $50,000            $0  down $50,000      Walk away
+  #   probability of Lose      70%          100%  up 30 points      Walk away
+  #   payoff of Lose            $0  ~-$21,428.57  down ~$21,428.57  Walk away
+  #   payoff of Walk away       $0       $15,000  up $15,000        Walk away
+  #
+  # When a probability moves, the others of its event keep their proportions.
+
+  """
