@@ -1,0 +1,140 @@
+// These tests go from a drawing to the notes that are printed for it.
+import random
+import ./answer
+import ./by_hand
+import ./helpers { any_tree }
+import ./sketch
+
+fn amount_line(name: Str) -> Text {
+  "# Note: the amount in \"{name}\" is only part of a name. A cost goes below its branch."
+}
+
+// Returns the output, which has to give itself again.
+fn output_of(drawing: Str) -> Text {
+  found = answer.of(drawing, :box)
+  expect found.problems.is_empty()
+  expect answer.of(found.output, :box) == found
+  found.output
+}
+
+fn noted(drawing: Str) -> List<Text> {
+  output_of(drawing).lines().filter(line => line.starts_with("# Note")).map(line => Text(line))
+}
+
+// Each * is a name that's on, above or at the end of a branch, which is the last row.
+const name_places: List<Text> = [
+  "[ ]-- *  -- 1",
+  "( )-- *  -- 1",
+  "    *\n[ ]------ 1",
+  "    *  100%\n( )------------------------------ 1",
+  "[ ]------[*]-- 1",
+  "( )------(*)-- 1",
+]
+
+// Each * is a word, with what may be around it.
+const surroundings: List<Text> = [
+  "Go *",
+  "* go",
+  "Go * now",
+  "Go (*)",
+  "Go [*]",
+  "Go \{*}",
+  "Go (*),",
+  "Go *.",
+  "Go *?!",
+  "Go ~*",
+  "Go +*",
+  "Go \"*\"",
+  "Go “*”",
+  "Go （*）",
+  "Go *…",
+  "Go(*)",
+  "Go:*",
+  "Go,*",
+  "Go */year",
+]
+
+fn expect_amount_noted(name: Str) {
+  drawing = each(name_places).replace("*", name)
+  expect noted(drawing) == [amount_line(name)]
+  expect noted("{drawing}\n    {each(0, 7)}") == []
+}
+
+test "a currency sign and a digit are an amount wherever they are in a name" {
+  expect_amount_noted(
+    each(
+      "Bid, fee $5k",
+      "Bid -$5k",
+      "Rent($9/month)",
+      "US$5",
+      "Go 5 €",
+      "£ plan 2",
+      "Go ₩500",
+      "Go ¥５",
+    )
+  )
+}
+
+test "a number with k, M or B is an amount whatever is around it" {
+  set_time_limit(120s)
+  number = each("20k", "20K", "1.5M", "2m", ".5B", "1,200b", "1,5M", "-20k", "−20k", "２０k")
+  expect_amount_noted(each(surroundings).replace("*", number))
+}
+
+test "no other word is an amount" {
+  set_time_limit(120s)
+  word = each("20,000", "50", "2.5", "B2B", "20kg", "500m²", "Q4M", "k", "$", "€uro")
+  expect noted(each(name_places).replace("*", each(surroundings).replace("*", word))) == []
+}
+
+expect noted(each("[Acme $2M]-- 1", "Acme 2M ( )-- 1")) == []
+
+const amounts: List<Text> = ["Bid $5", "Fee (20k)", "Go 1.5M", "契約 €3"]
+const other_names: List<Text> = ["", "Win", "Plan 2", "B2B"]
+
+fn pick(edit dice: random.Rng, names: [Text]) -> Text { names[dice.below(names.size)] }
+
+// Gives out names at random, and adds the note that each one calls for.
+fn name_branches(edit fork: sketch.Fork, edit dice: random.Rng, edit expected: List<Text>) {
+  for edit branch in fork.branches {
+    branch.name = pick(edit dice, amounts + other_names)
+    if branch.cost is none and amounts.has(branch.name) {
+      expected.push_unique(amount_line(branch.name))
+    }
+
+    if edit branch.to is :fork(next) {
+      next.name = pick(edit dice, amounts + other_names)
+      if branch.cost is none and amounts.has(next.name) {
+        expected.push_unique(amount_line(next.name))
+      }
+
+      name_branches(edit next, edit dice, edit expected)
+    }
+  }
+}
+
+// Puts letters in place of the digits of the names that get notes, which moves nothing.
+fn without_figures(take text: Text) -> Text {
+  for name in amounts {
+    text =
+      text.replace(name, name.char_list().map(c => if c.is_digit() { "x" } else { "{c}" }).join(""))
+  }
+
+  text
+}
+
+test "a report opens with each note that its tree calls for, in order, and nothing else changes" {
+  set_time_limit(120s)
+  seed = u32(each(0..400))
+  var drawn = any_tree(seed, is_deep: seed % 4 == 0), dice = random.new(seed)
+  var expected = List<Text>()
+  drawn.name = pick(edit dice, amounts + other_names)
+  name_branches(edit drawn, edit dice, edit expected)
+  input = by_hand.drawing(drawn, seed + 1)
+
+  (drawing, some(report)) = output_of(input).cut_text("\n\n") else panic("there's no report")
+  opening = if expected.is_empty() { "" } else { "{expected.join("\n")}\n#\n" }
+  expect report.starts_with(opening)
+  expect without_figures("{drawing}\n\n{report[opening.size..]}")
+    == output_of(without_figures(input))
+}
