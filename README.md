@@ -70,6 +70,24 @@ column. It's 2 for a wrong option or unreadable input, and 3 if output was lost.
 Leave two spaces between figures. A file may hold several trees, one below another. A path may have up
 to 5,000 squares and circles, and a longer one is reported as a mistake. NOTES.md has the finer points.
 
+## Figures in names
+
+A figure that's part of a name isn't counted, since `Bid $500` is a good name. The tree is worked out
+as it's drawn, and its report opens with a note for each such figure. Notes don't change the exit code,
+and a rejected tree gets none.
+
+**An amount.** A name holds one if it has both a currency sign and a digit anywhere in it, or a word
+that's a number with `k`, `M` or `B`, such as `20k` or `(1.5M)`. Brackets, a sign or punctuation around
+the word make no difference. If a branch has no cost, an amount in its name, or in that of the shape it
+leads to, gives:
+
+    # Note: the amount in "Pursue ($20k)" is only part of a name. A cost goes below its branch.
+
+Any cost below the line, even 0, stops that note. A root's name gets none.
+
+**A plain number gets no note.** So `Pursue (20,000)` is never charged, and beside a 30%, `Lose 50` is
+filled in as 70%, with no warning.
+
 ## What's proved, and what's tested
 
 The proofs start at a tree that has been read, and stop at the numbers that are handed over for
@@ -98,8 +116,9 @@ These are only tested:
   hand, with sloping lines, cramped rows and bare figures, and have to read back exactly. There are
   also sketches, and damaged copies of one.
 - Reporting text that could be misread, such as a probability or a labeled cost in a name, and saying
-  where it is. That goes for naming each rejected event too. An amount with no label, as in
-  `-- Bid $500 --`, is just part of the name.
+  where it is. That goes for naming each rejected event too.
+- The notes on figures in names. Many spellings are tried wherever a name can go. On generated trees,
+  the notes have to be just those that are called for, in order, and to change nothing else.
 - Printing. On generated trees, each value, mark and verdict is compared with a slow model that adds up
   every path of every plan, and each row of a table with its flip point. That covers rounding, and the
   Now and Move columns. Redrawn trees are also read back, with odd names too.

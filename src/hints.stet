@@ -1,6 +1,7 @@
 // Spots what could have been meant as a figure among words, so that it's reported and not misread.
 // Nothing here ever gives a figure its value.
 import unicode
+import ./figures
 import ./notes
 
 // Respells numbers such as ５０％ and ½ in ASCII. That's only for finding them, and not for
@@ -83,11 +84,12 @@ const currency_codes: List<Text> = ["usd", "eur", "gbp", "jpy", "inr"]
 
 fn plain_word(word: Str) -> Text { word.trim_chars(ascii_set("():.,")).lower_ascii() }
 
+fn is_currency_sign(glyph: Char) -> Bool { unicode.category(glyph) is :currency_symbol }
+
 // As in €, M€ or USD, with no number of its own.
 fn is_currency_word(word: Str) -> Bool {
   currency_codes.has(plain_word(word))
-    or not has_digit(word)
-      and word.char_list().any(glyph => unicode.category(glyph) is :currency_symbol)
+    or not has_digit(word) and word.char_list().any(is_currency_sign)
 }
 
 // Whether the words beside this number suggest that it's money. In "Low cost 0.3" they don't.
@@ -96,4 +98,42 @@ pub fn is_marked_as_money(words: [Str], at: Size) -> Bool {
   if words[at].has('%') or words[at].has('=') { return false }
   if words.get(at - 1) is some(before) and is_currency_word(before) { return true }
   words.get(at + 1) is some(next) and (is_currency_word(next) or multipliers.has(plain_word(next)))
+}
+
+fn is_word_glyph(glyph: Char) -> Bool {
+  unicode.is_letter(glyph)
+    or unicode.category(glyph) is :decimal_number | :other_number
+    or is_currency_sign(glyph)
+    or glyph == '%'
+}
+
+// Punctuation ends a word, as in "Bid(20k)" or "No.5", unless it's part of a number.
+fn is_in_word(before: Char, glyph: Char, after: Char) -> Bool {
+  match glyph {
+    '.' => after.is_digit() and not unicode.is_letter(before) and before != '.'
+    ',' | '/' => before.is_digit() and after.is_digit()
+    else => is_word_glyph(glyph)
+  }
+}
+
+// Returns the words of a name that have a digit, without the brackets and punctuation around them.
+// A decimal comma, as in 1,5M, becomes a point.
+fn number_words(name: Str) -> List<Text> {
+  glyphs = " {with_ascii_numbers(name)} ".char_list()
+  var text = ""
+  for at in 1..glyphs.size - 1 {
+    text.push_char(
+      if is_in_word(glyphs[at - 1], glyphs[at], glyphs[at + 1]) { glyphs[at] } else { ' ' }
+    )
+  }
+
+  text.words()
+    .filter(has_digit)
+    .map(word => if figures.parse(word) is none { word.replace(",", ".") } else { Text(word) })
+}
+
+// Whether a name has a currency sign and a digit anywhere, or a word such as 20k.
+pub fn holds_amount(name: Str) -> Bool {
+  if name.char_list().any(is_currency_sign) { return has_digit(name) }
+  number_words(name).any(word => figures.parse(word)?.form == :amount)
 }

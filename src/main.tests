@@ -159,3 +159,100 @@ const amount_in_name_answer = """
   # When a probability moves, the others of its event keep their proportions.
 
   """
+
+test "a cost below the line, even 0, stops the note" with scenarios {
+  expect_answer("--ascii", several_amounts, several_amounts_answer)
+}
+
+const several_amounts = """
+      +-- Bid $500 --------- $90
+      |   0
+      |
+      +-- Bid, fee $5k ----- $80
+  [ ]-+
+      +-- Lease (1.5M) ----- $70
+      |
+      +-- Rent($9/month) --- $60
+  """
+
+const several_amounts_answer = """
+          worth $90 (best)
+      +== Bid $500 ========= $90
+      |   cost $0
+      |   worth $80
+      +-- Bid, fee $5k ----- $80
+  [ ]-+
+      |   worth $70
+      +-- Lease (1.5M) ----- $70
+      |
+      |   worth $60
+      +-- Rent($9/month) --- $60
+
+  # Note: the amount in "Bid, fee $5k" is only part of a name. A cost goes below its branch.
+  # Note: the amount in "Lease (1.5M)" is only part of a name. A cost goes below its branch.
+  # Note: the amount in "Rent($9/month)" is only part of a name. A cost goes below its branch.
+  #
+  # At the start: choose Bid $500, worth $90. That's $10 more than Bid, fee $5k.
+  #
+  #   Estimate                  Now  Flips at  Move      In favor of
+  #   cost of Bid $500           $0       $10  up $10    Bid, fee $5k
+  #   payoff of Bid $500        $90       $80  down $10  Bid, fee $5k
+  #   payoff of Bid, fee $5k    $80       $90  up $10    Bid, fee $5k
+  #   payoff of Lease (1.5M)    $70       $90  up $20    Lease (1.5M)
+  #   payoff of Rent($9/month)  $60       $90  up $30    Rent($9/month)
+
+  """
+
+test "a rejected tree gets no note, and the next one gets its own" with scenarios {
+  with_tool(() => {
+    expect run_command("--ascii", input: two_events) == CommandResult {
+      ..refusal(
+        1,
+        "line 3, column 1: this chance event is rejected: its probabilities add up to 120%, not 100%",
+      ),
+      stdout: two_events_answer,
+    }
+  })
+}
+
+const two_events = """
+          60%
+      +-- Sales $9k --- $900
+  ( )-+
+      |   60%
+      +-- Flop -------- $0
+
+
+          0.4
+      +-- Sales 2k ---- $200
+  ( )-+
+      +-- Flop -------- $0
+  """
+
+const two_events_answer = """
+          40%  worth $200
+      +-- Sales 2k ----------------- $200
+  ( )-+
+      |   60% (filled in)  worth $0
+      +-- Flop --------------------- $0
+
+  # Note: the amount in "Sales 2k" is only part of a name. A cost goes below its branch.
+  #
+  # At the start: worth $80 on average.
+
+  """
+
+test "an amount that's called a cost is refused, and not just noted" with scenarios {
+  with_tool(() => {
+    expect run_command("--ascii", input: called_a_cost) == refusal(
+      1,
+      "line 1, column 9: this could be a name or a cost: put the cost, or a 0, below the line",
+    )
+  })
+}
+
+const called_a_cost = """
+      +-- Bid, cost $5k --- $4k
+  [ ]-+
+      +-- Pass ------------ $0
+  """

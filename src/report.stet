@@ -6,6 +6,7 @@ import ./flips { Flip }
 import ./fraction { Fraction, whole }
 import ./rollback { Branch, Fork }
 import ./sketch { BranchId }
+import ./uncounted
 
 fn count_names(fork: Fork, edit counts: Map<Text, Int>) {
   for branch in fork.branches {
@@ -159,10 +160,13 @@ fn Report.add_later_decisions(edit self, fork: Fork) {
 
 pub fn of(root: Fork, currency: Str) -> Text {
   var report = Report { labels: label_branches(root), currency }
+  notes = uncounted.notes(root)
+  if not notes.is_empty() { report.lines.append([""] + notes) }
+
   title = if root.name.is_empty() { "At the start" } else { root.name[..] }
   match root.kind {
     :choice => report.add_decision(root, title)
-    :chance => report.lines = ["", "{title}: worth {report.amount(root.value)} on average."]
+    :chance => report.lines.append(["", "{title}: worth {report.amount(root.value)} on average."])
   }
 
   report.add_later_decisions(root)

@@ -24,11 +24,11 @@ fn noted(drawing: Str) -> List<Text> {
 // Each * is a name that's on, above or at the end of a branch, which is the last row.
 const name_places: List<Text> = [
   "[ ]-- *  -- 1",
-  "( )-- *  -- 1",
+  "   ?\n( )-- *  -- 1",
   "    *\n[ ]------ 1",
   "    *  100%\n( )------------------------------ 1",
   "[ ]------[*]-- 1",
-  "( )------(*)-- 1",
+  "   ?\n( )------(*)-- 1",
 ]
 
 // Each * is a word, with what may be around it.
