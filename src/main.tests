@@ -256,3 +256,33 @@ const called_a_cost = """
   [ ]-+
       +-- Pass ------------ $0
   """
+
+test "a square that's drawn for a circle is still a choice, and the report says so" with scenarios {
+  expect_answer("", square_for_circle, square_for_circle_answer)
+}
+
+const square_for_circle = """
+          Win 30%
+      +------------ $100
+  [ ]-+
+      |   Lose 70%
+      +------------ $0
+  """
+
+const square_for_circle_answer = """
+          worth $100 (best)
+      ╒══ Win 30% ══════════ $100
+  [ ]─┤
+      │   worth $0
+      └── Lose 70% ───────── $0
+
+  # Note: the number in "Win 30%" is only part of a name. A branch from a square has no probability.
+  # Note: the number in "Lose 70%" is only part of a name. A branch from a square has no probability.
+  #
+  # At the start: choose Win 30%, worth $100. That's $100 more than Lose 70%.
+  #
+  #   Estimate             Now  Flips at  Move       In favor of
+  #   payoff of Win 30%   $100        $0  down $100  Lose 70%
+  #   payoff of Lose 70%    $0      $100  up $100    Lose 70%
+
+  """
