@@ -9,6 +9,10 @@ fn amount_line(name: Str) -> Text {
   "# Note: the amount in \"{name}\" is only part of a name. A cost goes below its branch."
 }
 
+fn probability_line(name: Str) -> Text {
+  "# Note: the number in \"{name}\" is only part of a name. A branch from a square has no probability."
+}
+
 // Returns the output, which has to give itself again.
 fn output_of(drawing: Str) -> Text {
   found = answer.of(drawing, :box)
@@ -89,21 +93,93 @@ test "no other word is an amount" {
 
 expect noted(each("[Acme $2M]-- 1", "Acme 2M ( )-- 1")) == []
 
-const amounts: List<Text> = ["Bid $5", "Fee (20k)", "Go 1.5M", "契約 €3"]
+const option_places: List<Text> = ["[ ]-- *  -- 1", "    *\n[ ]------ 1"]
+
+test "a percentage, a fraction or a decimal from 0 to 1 is noted in an option's name" {
+  set_time_limit(120s)
+  number = each(
+    "30%",
+    "0%",
+    "100%",
+    "12.5%",
+    "1/3",
+    "0/2",
+    "2/2",
+    "0.3",
+    ".3",
+    "0.0",
+    "1.0",
+    "p=0.3",
+    "0,3",
+    "½",
+    "５０％",
+  )
+  name = each(surroundings).replace("*", number)
+  drawing = each(option_places).replace("*", name)
+  expect noted(drawing + each("", "\n    7")) == [probability_line(name)]
+}
+
+test "no other word is a probability" {
+  set_time_limit(120s)
+  word = each(
+    "0",
+    "1",
+    "50",
+    "1,000",
+    "101%",
+    "1.01",
+    "24/7",
+    "1/0",
+    "-10%",
+    "−0.5",
+    "-.5",
+    "v0.5",
+    "No.5",
+    "0.1.2",
+    "1/2/2027",
+    "0.5kg",
+    "0.5M",
+    "$0.50",
+    "$.50",
+    "0.50€",
+  )
+  drawing = each(option_places).replace("*", each(surroundings).replace("*", word))
+  expect noted("{drawing}\n    0") == []
+}
+
+expect noted("[ ]-- Win-30% -- 1") == [probability_line("Win-30%")]
+expect noted("[ ]-- Win 30 % -- 1") == [probability_line("Win 30 %")]
+expect noted("    - Win 30 %\n[ ]------ 1") == [probability_line("Win 30%")]
+
+test "only an option's name is noted for a probability" {
+  expect noted(each("[Win 30%]-- 1", "[ ]--[Win 30%]-- 1", "[ ]--(Win 30%)-- 1")) == []
+  expect noted("   {each("?", "100%")}\n( )-- Down 5% -- 1") == []
+}
+
+const amounts: List<Text> = ["Bid $5", "Fee (20k)", "Go 1.5M", "契約 €3", "$4, 10% off"]
+const probabilities: List<Text> = ["Win 30%", "Share (1/2)", "$4, 10% off"]
 const other_names: List<Text> = ["", "Win", "Plan 2", "B2B"]
 
-fn pick(edit dice: random.Rng, names: [Text]) -> Text { names[dice.below(names.size)] }
+// Above an outcome, a probability would be read as one, so it's only put in names after a square.
+fn pick_name(edit dice: random.Rng, after: sketch.Kind) -> Text {
+  names = (amounts + probabilities + other_names).filter(
+    name => after is :choice or not probabilities.has(name)
+  )
+  names[dice.below(names.size)]
+}
 
 // Gives out names at random, and adds the note that each one calls for.
 fn name_branches(edit fork: sketch.Fork, edit dice: random.Rng, edit expected: List<Text>) {
   for edit branch in fork.branches {
-    branch.name = pick(edit dice, amounts + other_names)
+    branch.name = pick_name(edit dice, after: fork.kind)
     if branch.cost is none and amounts.has(branch.name) {
       expected.push_unique(amount_line(branch.name))
     }
 
+    if probabilities.has(branch.name) { expected.push_unique(probability_line(branch.name)) }
+
     if edit branch.to is :fork(next) {
-      next.name = pick(edit dice, amounts + other_names)
+      next.name = pick_name(edit dice, after: fork.kind)
       if branch.cost is none and amounts.has(next.name) {
         expected.push_unique(amount_line(next.name))
       }
@@ -115,7 +191,7 @@ fn name_branches(edit fork: sketch.Fork, edit dice: random.Rng, edit expected: L
 
 // Puts letters in place of the digits of the names that get notes, which moves nothing.
 fn without_figures(take text: Text) -> Text {
-  for name in amounts {
+  for name in amounts + probabilities {
     text =
       text.replace(name, name.char_list().map(c => if c.is_digit() { "x" } else { "{c}" }).join(""))
   }
@@ -128,7 +204,7 @@ test "a report opens with each note that its tree calls for, in order, and nothi
   seed = u32(each(0..400))
   var drawn = any_tree(seed, is_deep: seed % 4 == 0), dice = random.new(seed)
   var expected = List<Text>()
-  drawn.name = pick(edit dice, amounts + other_names)
+  drawn.name = pick_name(edit dice, after: :choice)
   name_branches(edit drawn, edit dice, edit expected)
   input = by_hand.drawing(drawn, seed + 1)
 
