@@ -12,8 +12,6 @@
   probability if it's from 0 to 1, that branch leaves a circle, and it has no other probability
   or `?`. Otherwise it's the upper branch's cost. If two numbers could each be that probability,
   they're reported. A `%`, a currency sign or the word `cost` settles it.
-- **Is a percentage in an option's name a mistake?** No, since `Discount 10%` is a name. So a square
-  that's drawn in place of a circle, with `Win 30%` and `Lose 70%`, is worked out as a choice.
 - **Whose are words that are below one branch and above another?** The lower one's, if it has no name.
   So `cost TBD` names it, and `fee 5%` gives an outcome its probability too. Refusing them would mean
   a blank row over every name that's above a line.
@@ -32,7 +30,8 @@
 5. Every figure that I drew goes to its own branch, or I'm told where it is. None is dropped.
 6. A choice holds until an estimate reaches the flip point that I'm shown, and changes there. An
    estimate with no flip point can't change the choice on its own.
-7. An amount in the name of a branch with no cost is never passed over in silence.
+7. An amount in the name of a branch with no cost, or a probability in an option's name, is never
+   passed over in silence.
 8. A note changes no value, mark or flip point, and a tree that needs none prints nothing extra.
 9. Running the output again gives the same output, notes included.
 
@@ -54,11 +53,12 @@
   needs a cost below its line, even if that's 0. Otherwise it's reported, as such a name on a root
   always is.
 - A tree's notes quote each name as it's redrawn, and go from the top branch down: a branch's amount,
-  its shape's amount, all that's to its right, and then the next branch. A note that would repeat an
-  earlier one of that tree is left out. A line with `#` alone follows the last.
+  its probability, its shape's amount, all that's to its right, and then the next branch. A note that
+  would repeat an earlier one of that tree is left out. A line with `#` alone follows the last.
 - For a note, any currency's sign counts, and so do the digits of any script and a decimal comma, as in
   `1,5M`. Punctuation ends a word even with no space, as in `Bid(20k)`, `20k/year` or `F-35B`, unless
-  it's part of a number.
+  it's part of a number. So `Win-30%` gets a note, as `Win 30 %` and `Win ½` do, but `Price -10%` is
+  below 0 and gets none.
 - Words between two branches name the lower one. If they hold any other number they're refused, since
   it could be the upper one's cost.
 - A `?` only stands for a probability. One that could only be a cost is reported.

@@ -72,9 +72,9 @@ to 5,000 squares and circles, and a longer one is reported as a mistake. NOTES.m
 
 ## Figures in names
 
-A figure that's part of a name isn't counted, since `Bid $500` is a good name. The tree is worked out
-as it's drawn, and its report opens with a note for each such figure. Notes don't change the exit code,
-and a rejected tree gets none.
+A figure that's part of a name isn't counted, since `Bid $500` and `Discount 10%` are good names. The
+tree is worked out as it's drawn, and its report opens with notes on what wasn't counted. Notes don't
+change the exit code, and a rejected tree gets none.
 
 **An amount.** A name holds one if it has both a currency sign and a digit anywhere in it, or a word
 that's a number with `k`, `M` or `B`, such as `20k` or `(1.5M)`. Brackets, a sign or punctuation around
@@ -84,6 +84,12 @@ leads to, gives:
     # Note: the amount in "Pursue ($20k)" is only part of a name. A cost goes below its branch.
 
 Any cost below the line, even 0, stops that note. A root's name gets none.
+
+**A probability.** If the name of a square's branch has a word that's a percentage, a fraction or a
+decimal, from 0 to 1, the square may have been meant as a circle. Brackets or punctuation around the
+word make no difference, and a whole number doesn't count. It gives:
+
+    # Note: the number in "Win 30%" is only part of a name. A branch from a square has no probability.
 
 **A plain number gets no note.** So `Pursue (20,000)` is never charged, and beside a 30%, `Lose 50` is
 filled in as 70%, with no warning.

@@ -107,11 +107,13 @@ fn is_word_glyph(glyph: Char) -> Bool {
     or glyph == '%'
 }
 
-// Punctuation ends a word, as in "Bid(20k)" or "No.5", unless it's part of a number.
+// Punctuation ends a word, as in "Bid(20k)", "No.5" or "Win-30%", unless it's part of a number.
 fn is_in_word(before: Char, glyph: Char, after: Char) -> Bool {
   match glyph {
     '.' => after.is_digit() and not unicode.is_letter(before) and before != '.'
     ',' | '/' => before.is_digit() and after.is_digit()
+    '-' | '−' =>
+      (after.is_digit() or after == '.') and (is_currency_sign(before) or not is_word_glyph(before))
     else => is_word_glyph(glyph)
   }
 }
@@ -136,4 +138,10 @@ fn number_words(name: Str) -> List<Text> {
 pub fn holds_amount(name: Str) -> Bool {
   if name.char_list().any(is_currency_sign) { return has_digit(name) }
   number_words(name).any(word => figures.parse(word)?.form == :amount)
+}
+
+// Whether a name has a word that's a percentage, a fraction or a decimal, from 0 to 1. Unlike
+// `at_probability`, this passes over 150% and the like.
+pub fn holds_probability(name: Str) -> Bool {
+  number_words(name.replace(" %", "%")).any(word => notes.probability_among_words(word) is not none)
 }

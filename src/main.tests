@@ -286,3 +286,97 @@ const square_for_circle_answer = """
   #   payoff of Lose 70%    $0      $100  up $100    Lose 70%
 
   """
+
+test "notes go from the top branch down, and none is repeated" with scenarios {
+  expect_answer("--ascii", many_notes, many_notes_answer)
+}
+
+const many_notes = """
+                                                          25%
+                                                      +-- Fine -$2k --- $100
+                 +-- Cut (10%) to $45 ---(Audit $1k)--+
+                 |                                    +-- Clear ------- $500
+                 |
+  [Acme $2M]-----+                                        50%
+                 |                                    +-- Fine -$2k --- $100
+                 +-- Share 1/2 ----------(Audit $3k)--+
+                     $50                              +-- Clear ------- $600
+  """
+
+const many_notes_answer = """
+                                                     25%  worth $100
+                 worth $400 (best)               +-- Fine -$2k ------------------ $100
+             +== Cut (10%) to $45 ===(Audit $1k)-+
+             |                                   |   75% (filled in)  worth $500
+             |                                   +-- Clear ---------------------- $500
+  [Acme $2M]-+
+             |                                       50%  worth $100
+             |   worth $300                      +-- Fine -$2k ------------------ $100
+             +-- Share 1/2 ----------(Audit $3k)-+
+                 cost $50                        |   50% (filled in)  worth $600
+                                                 +-- Clear ---------------------- $600
+
+  # Note: the amount in "Cut (10%) to $45" is only part of a name. A cost goes below its branch.
+  # Note: the number in "Cut (10%) to $45" is only part of a name. A branch from a square has no probability.
+  # Note: the amount in "Audit $1k" is only part of a name. A cost goes below its branch.
+  # Note: the amount in "Fine -$2k" is only part of a name. A cost goes below its branch.
+  # Note: the number in "Share 1/2" is only part of a name. A branch from a square has no probability.
+  #
+  # Acme $2M: choose Cut (10%) to $45, worth $400. That's $100 more than Share 1/2.
+  #
+  #   Estimate                                      Now  Flips at  Move            In favor of
+  #   probability of Cut (10%) to $45 > Fine -$2k   25%       50%  up 25 points    Share 1/2
+  #   payoff of Cut (10%) to $45 > Fine -$2k       $100     -$300  down $400       Share 1/2
+  #   probability of Cut (10%) to $45 > Clear       75%       50%  down 25 points  Share 1/2
+  #   payoff of Cut (10%) to $45 > Clear           $500  ~$366.67  down ~$133.33   Share 1/2
+  #   probability of Share 1/2 > Fine -$2k          50%       30%  down 20 points  Share 1/2
+  #   payoff of Share 1/2 > Fine -$2k              $100      $300  up $200         Share 1/2
+  #   probability of Share 1/2 > Clear              50%       70%  up 20 points    Share 1/2
+  #   payoff of Share 1/2 > Clear                  $600      $800  up $200         Share 1/2
+  #
+  # When a probability moves, the others of its event keep their proportions.
+
+  """
+
+test "a plain number, a percentage above 100 or an outcome's percentage gets no note"
+    with scenarios {
+  expect_answer("--ascii", no_notes, no_notes_answer)
+}
+
+const no_notes = """
+                                     30%
+                                 +-- Down 5% --- 100
+      +-- B2B tier 1 --------( )-+
+      |                          +-- Lose 50 --- 0
+  [ ]-+
+      +-- Pursue (20,000) ---------------------- 20
+      |
+      +-- Raise 150% --------------------------- 10
+  """
+
+const no_notes_answer = """
+                                  30%  worth 100
+          worth 30 (best)     +-- Down 5% ----------------- 100
+      +== B2B tier 1 =====( )-+
+      |                       |   70% (filled in)  worth 0
+      |                       +-- Lose 50 ----------------- 0
+      |
+  [ ]-+   worth 20
+      +-- Pursue (20,000) --------------------------------- 20
+      |
+      |   worth 10
+      +-- Raise 150% -------------------------------------- 10
+
+  # At the start: choose B2B tier 1, worth 30. That's 10 more than Pursue (20,000).
+  #
+  #   Estimate                   Now  Flips at  Move            In favor of
+  #   probability of Down 5%     30%       20%  down 10 points  Pursue (20,000)
+  #   payoff of Down 5%          100    ~66.67  down ~33.33     Pursue (20,000)
+  #   probability of Lose 50     70%       80%  up 10 points    Pursue (20,000)
+  #   payoff of Lose 50            0   ~-14.29  down ~14.29     Pursue (20,000)
+  #   payoff of Pursue (20,000)   20        30  up 10           Pursue (20,000)
+  #   payoff of Raise 150%        10        30  up 20           Raise 150%
+  #
+  # When a probability moves, the others of its event keep their proportions.
+
+  """

@@ -11,9 +11,18 @@ fn add_amount(name: Str, edit found: Set<Text>) {
   }
 }
 
+fn add_probability(name: Str, edit found: Set<Text>) {
+  if hints.holds_probability(name) {
+    found.add(
+      "Note: the number in \"{name}\" is only part of a name. A branch from a square has no probability."
+    )
+  }
+}
+
 fn add_branches(fork: Fork, edit found: Set<Text>) {
   for branch in fork.branches {
     if branch.cost is none { add_amount(branch.name, edit found) }
+    if fork.kind is :choice { add_probability(branch.name, edit found) }
     :fork(next) = branch.to else continue
     if branch.cost is none { add_amount(next.name, edit found) }
     add_branches(next, edit found)

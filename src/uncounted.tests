@@ -141,6 +141,7 @@ test "no other word is a probability" {
     "0.5M",
     "$0.50",
     "$.50",
+    "$-0.50",
     "0.50€",
   )
   drawing = each(option_places).replace("*", each(surroundings).replace("*", word))
