@@ -7,6 +7,7 @@ import ./notes
 // Respells numbers such as ５０％ and ½ in ASCII. That's only for finding them, and not for
 // reading.
 fn with_ascii_numbers(text: Str) -> Text {
+  if text.is_ascii() { return text }
   text.char_list()
     .map(glyph => {
       if unicode.digit_value(glyph) is some(digit) { return "{digit}" }
@@ -118,8 +119,8 @@ fn is_in_word(before: Char, glyph: Char, after: Char) -> Bool {
   }
 }
 
-// Returns the words of a name that have a digit, without the brackets and punctuation around them.
-// A decimal comma, as in 1,5M, becomes a point.
+// Returns the words of a name that mix digits with something else, without the brackets and
+// punctuation around them. A decimal comma, as in 1,5M, becomes a point.
 fn number_words(name: Str) -> List<Text> {
   glyphs = " {with_ascii_numbers(name)} ".char_list()
   var text = ""
@@ -130,7 +131,7 @@ fn number_words(name: Str) -> List<Text> {
   }
 
   text.words()
-    .filter(has_digit)
+    .filter(word => 0 < word.bytes.count(byte => byte.is_digit()) < word.size)
     .map(word => if figures.parse(word) is none { word.replace(",", ".") } else { Text(word) })
 }
 
