@@ -14,6 +14,11 @@ test "$(grep -c '(best)' out)" = 50
 "$PROGRAM" out > again
 cmp out again
 
+# With an amount and a probability in every name, each option gets both notes.
+sed 's/Plan \([0-9]*\)/Plan \1k, 10% off/' wide > noted
+"$PROGRAM" noted > out
+test "$(grep -c '^# Note: ' out)" = 100000
+
 # A path through 2,000 circles, with a cost of 1 after each.
 awk 'BEGIN {
   for (i = 0; i < 2000; i++) printf "( )--- s%04d ---", i
@@ -40,6 +45,11 @@ long_path 4999 > longest
 grep -qE '^#   payoff of s4998 +7 +3 +down 4 +Stay$' out
 "$PROGRAM" out > again
 cmp out again
+
+# Notes are found all the way to its end.
+sed 's/ s\([0-9]*\) / s $\1 /g' longest > noted
+"$PROGRAM" noted > out
+test "$(grep -c '^# Note: the amount in "s ' out)" = 4999
 
 # A longer one is refused, and doesn't overflow the stack.
 for count in 5000 100000; do
