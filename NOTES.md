@@ -1,24 +1,7 @@
 # Notes
 
 ## Open questions about the spec
-- **What happens to the other probabilities when one of them moves?** They keep their proportions,
-  whether they were written or filled in. If they're all 0, they share equally.
-- **Does a rejected event stop the whole tree?** Yes, since nothing to its left has a value. Every
-  rejected event is named, and the other trees in the file are still worked out.
-- **Is `70% (filled in)` worked out again when the output is read back?** No, it counts as written,
-  since nothing shows whether it or a sibling was edited. So after an edit to either one, the event is
-  rejected until they add up again, or one is replaced with `?`.
-- **Whose is a bare number that's below one branch and above another?** It's the lower branch's
-  probability if it's from 0 to 1, that branch leaves a circle, and it has no other probability
-  or `?`. Otherwise it's the upper branch's cost. If two numbers could each be that probability,
-  they're reported. A `%`, a currency sign or the word `cost` settles it.
-- **Whose are words that are below one branch and above another?** The lower one's, if it has no name.
-  So `cost TBD` names it, and `fee 5%` gives an outcome its probability too. Refusing them would mean
-  a blank row over every name that's above a line.
-- **Should a long label be cut short?** It isn't. A branch with no name of its own goes by the whole
-  way to it, so a path of 5,000 unnamed squares prints 275 MB. A line number would be shorter.
-- **Does a branch's value include costs that were paid to its left?** No. It's the value of what
-  follows, less the branch's own cost.
+None.
 
 ## Rules that must always hold
 1. The probabilities that leave a chance event add up to exactly one, or the event is rejected. A
@@ -38,11 +21,18 @@
 ## Other rules
 - Text that can't be attached, or a line that can't be followed, stops the whole file, since it could
   belong to any tree.
+- A rejected event stops its whole tree, since nothing to its left has a value. Every rejected event is
+  named, and the other trees in the file are still worked out.
+- A path may have up to 5,000 squares and circles.
 - A figure belongs to a branch if it shares a column with that branch's horizontal line. Columns are
   those of a terminal, with a tab stop at every eighth. Any kind of space is a space, and a
   character with no width is dropped, unless it's part of a letter or an emoji.
 - A branch has at most one name, one probability and one cost. A square or a circle may have a single
   branch.
+- A bare number that's below one branch and above another is the lower branch's probability if it's
+  from 0 to 1, that branch leaves a circle, and it has no other probability or `?`. Otherwise it's the
+  upper branch's cost. If two numbers could each be that probability, they're reported. A `%`, a
+  currency sign or the word `cost` settles it.
 - A percentage, a fraction or a decimal up to 1 among the words above a circle's branch is its
   probability. On the line it's part of the name, as in `-- Down 5% --`. It's reported if the words
   beside it suggest money, as in `cost 5%`, `0.5 M` or `0.5 €`.
@@ -59,7 +49,8 @@
   `1,5M`. Punctuation ends a word even with no space, as in `Bid(20k)`, `20k/year` or `F-35B`, unless
   it's part of a number. So `Win-30%` gets a note, as `Win 30 %` and `Win ½` do, but `Price -10%` is
   below 0 and gets none.
-- Words between two branches name the lower one. If they hold any other number they're refused, since
+- Words between two branches go to the lower one, if it has no name. So `cost TBD` names it, and
+  `fee 5%` gives an outcome its probability too. If they hold any other number they're refused, since
   it could be the upper one's cost.
 - A `?` only stands for a probability. One that could only be a cost is reported.
 - A cost can't be negative, and a payoff can't touch its line, since either sign could be meant.
@@ -70,9 +61,16 @@
 - A dash at either end of a name above a line is dropped, as in `Win - 30%`.
 - `worth …` above a branch is skipped when it's read, and worked out again. Comments aren't copied to
   the output.
+- `70% (filled in)` counts as written when it's read back, since nothing shows whether it or a sibling
+  was edited. So after an edit to either one, the event is rejected until they add up again, or one is
+  replaced with `?`.
+- A branch's value is that of what follows, less its own cost. It leaves out costs paid to its left.
 - In the report, a branch goes by its name if that's unique, and otherwise by the way to it, as in
-  `Bid > branch 2`. A `*` is added if another branch goes by that already.
+  `Bid > branch 2`. A `*` is added if another branch goes by that already. A label is never cut short,
+  so a path of 5,000 unnamed squares prints 275 MB.
 - Every square is marked and reported, even one that the best plan never reaches.
+- When a probability moves, the others of its event keep their proportions, whether they were written
+  or filled in. If they're all 0, they share equally.
 - A probability only moves between 0 and 1, and a cost no lower than 0. A cost that wasn't drawn isn't
   an estimate.
 - A flip point is where another option draws level, even if it can never get ahead. For a choice
