@@ -17,6 +17,13 @@ None.
    passed over in silence.
 8. A note changes no value, mark or flip point, and a tree that needs none prints nothing extra.
 9. Running the output again gives the same output, notes included.
+10. A plan's chances add up to exactly one, and its results average exactly to its worth. For an
+    option's plan, that's the option's worth in the drawing.
+11. The plan within a limit can never lose more than it, and no plan that keeps the limit is worth
+    more. I'm told that there's none only when there's none.
+12. Reordering branches on the page changes no plan's results or chances.
+13. `--risk` and `--max-loss` only add comments to the end of a tree's report. They don't change the
+    drawing, its marks, the notes, the verdicts or the flip points.
 
 ## Other rules
 - Text that can't be attached, or a line that can't be followed, stops the whole file, since it could
@@ -77,3 +84,7 @@ None.
   that's tied now, it's the last value at which the same options are tied.
 - Numbers from the drawing are shown in full. Others are rounded to two places, or to four digits if
   that shows more. A flip point gets more places if it needs them to show which way it is.
+- A plan's line says `(tied)` whenever another option was worth as much, whether the safer or the upper
+  one was picked. A square with a single option gets a line too.
+- The amount after `--max-loss` is the figure alone, so `cost 30k` and `(30k)` are refused. As in a
+  cost, `+30k` is 30,000 and `-0` is 0.
