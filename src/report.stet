@@ -65,13 +65,13 @@ type Report {
 const most_names = 3
 
 // The drawing shows every value, so a long list is cut short.
-fn Report.names(self, options: [Branch]) -> Text {
-  var names = options.first_items(most_names).map(option => @labels[option.id])
-  if options.size > most_names {
-    names.push((options.size - most_names).with_noun("other", "others"))
+fn Report.names(self, branches: [BranchId]) -> Text {
+  var names = branches.first_items(most_names).map(id => @labels[id])
+  if branches.size > most_names {
+    names.push((branches.size - most_names).with_noun("other", "others"))
   }
 
-  last = names.pop() else panic("there's at least one option to name")
+  last = names.pop() else panic("there's at least one branch to name")
   if names.is_empty() { last } else { "{names.join(", ")} and {last}" }
 }
 
@@ -99,7 +99,12 @@ fn Report.row(self, flip: Flip, favored: Str) -> List<Text> {
   ["{flip.estimate.name} of {@labels[flip.branch]}", now, point, move, favored]
 }
 
-fn Report.add_flips(edit self, decision: Fork, best: [Branch], runners_up: [Branch]) {
+fn Report.add_table(edit self, rows: [List<Text>], alignments: [unicode.Align]) {
+  @lines.push("")
+  for line in unicode.format_table(rows, alignments).lines() { @lines.push("  {line}") }
+}
+
+fn Report.add_flips(edit self, decision: Fork, best: [BranchId], runners_up: [BranchId]) {
   found = flips.find(decision)
   if found.is_empty() {
     return @lines.push("No estimate can change this choice on its own.")
@@ -110,26 +115,23 @@ fn Report.add_flips(edit self, decision: Fork, best: [Branch], runners_up: [Bran
     favored = match flip.favored {
       :option(id) | :leader_of_tie(id) => @labels[id]
       :runners_up => @names(runners_up)
-      :rest_of_tie(id) if best is [a, b] => @labels[if a.id == id { b.id } else { a.id }]
+      :rest_of_tie(id) if best is [a, b] => @labels[if a == id { b } else { a }]
       :rest_of_tie(_) => "the rest of the tie"
     }
 
     rows.push(@row(flip, favored))
   }
 
-  @lines.push("")
-  for line in unicode.format_table(rows, [:left, :right, :right, :left, :left]).lines() {
-    @lines.push("  {line}")
-  }
-
+  @add_table(rows, [:left, :right, :right, :left, :left])
   if found.any(flip => flip.estimate is :probability) { @moves_probability = true }
 }
 
 fn Report.add_decision(edit self, decision: Fork, title: Str) {
-  best = decision.branches.filter(option => decision.is_best(option))
+  best = decision.branches.filter(option => decision.is_best(option)).map(option => option.id)
   value = @amount(decision.value)
   runner_up = flips.runner_up_value(decision)
-  runners_up = decision.branches.filter(option => option.value == runner_up)
+  runners_up =
+    decision.branches.filter(option => option.value == runner_up).map(option => option.id)
   verdict = if best.size > 1 {
     "{@names(best)} are tied, at {value}."
   } else if runner_up is some(second) {
@@ -143,17 +145,19 @@ fn Report.add_decision(edit self, decision: Fork, title: Str) {
   if decision.branches.size > 1 { @add_flips(decision, best, runners_up) }
 }
 
+fn root_title(root: Fork) -> Text {
+  if root.name.is_empty() { "At the start" } else { root.name }
+}
+
+fn Report.title_after(self, branch: Branch, next: Fork) -> Text {
+  after = @labels[branch.id]
+  if next.name.is_empty() { "After {after}" } else { "{next.name}, after {after}" }
+}
+
 fn Report.add_later_decisions(edit self, fork: Fork) {
   for branch in fork.branches {
     :fork(next) = branch.to else continue
-    if next.kind is :choice {
-      after = @labels[branch.id]
-      @add_decision(
-        next,
-        if next.name.is_empty() { "After {after}" } else { "{next.name}, after {after}" },
-      )
-    }
-
+    if next.kind is :choice { @add_decision(next, @title_after(branch, next)) }
     @add_later_decisions(next)
   }
 }
@@ -163,7 +167,7 @@ pub fn of(root: Fork, currency: Str) -> Text {
   notes = uncounted.notes(root)
   if not notes.is_empty() { report.lines.append([""] + notes) }
 
-  title = if root.name.is_empty() { "At the start" } else { root.name[..] }
+  title = root_title(root)
   match root.kind {
     :choice => report.add_decision(root, title)
     :chance => report.lines.append(["", "{title}: worth {report.amount(root.value)} on average."])
