@@ -2,7 +2,7 @@
 import ./figures
 import ./reader
 import ./redraw { Style }
-import ./report
+import ./report { Risk }
 import ./rollback { RejectedEvent }
 import ./sketch { Problem }
 
@@ -21,7 +21,7 @@ fn rejection_message(event: RejectedEvent) -> Text {
   "this chance event is rejected: {why}{hint}"
 }
 
-pub fn of(text: Str, style: Style) -> Answer {
+pub fn of(text: Str, style: Style, risk: Risk = :left_out) -> Answer {
   trees = reader.read_trees(text) catch reader.Unreadable(e) {
     return Answer { output: "", problems: e.problems }
   }
@@ -37,7 +37,7 @@ pub fn of(text: Str, style: Style) -> Answer {
     }
 
     sections.push(redraw.drawing(root, tree.currency, style))
-    sections.push(report.of(root, tree.currency))
+    sections.push(report.of(root, tree.currency, risk))
   }
 
   Answer { output: sections.join("\n"), problems }

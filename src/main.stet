@@ -1,4 +1,4 @@
-// workback [--ascii] [FILE]
+// workback [--ascii] [--risk] [FILE]
 //
 // Exits with 1 for a mistake in the drawing, 2 for a wrong option or input that can't be read, and
 // 3 if output was lost.
@@ -6,12 +6,14 @@ import cli
 import io
 import system
 import ./answer
+import ./report { Risk }
 
 // Works back through sideways decision trees. It redraws each one with the value of every branch
 // and the best choices marked, and shows where each decision would flip.
 data Options {
   file: cli.FileOrDash?,  // the drawing, which is standard input if it's left out
   ascii: Bool,            // draw with + - | = in place of box-drawing characters
+  risk: Bool,             // list each plan's results, their chances and the chance of a loss
 }
 
 Options is cli.Cli { file as "FILE" }
@@ -28,7 +30,8 @@ fn main() -> u8 {
   input = read_input(options.file) catch e { return report_error(2, "{e}") }
   text = input.utf8() else return report_error(2, "the input isn't UTF-8 text")
 
-  found = answer.of(text, if options.ascii { :ascii } else { :box })
+  risk: Risk = if options.risk { :shown } else { :left_out }
+  found = answer.of(text, if options.ascii { :ascii } else { :box }, risk)
   if found.output.is_empty() and found.problems.is_empty() {
     return report_error(1, "there's no tree in the input")
   }

@@ -4,9 +4,17 @@ import unicode
 import ./figures
 import ./flips { Flip }
 import ./fraction { Fraction, whole }
+import ./planner { Prospect }
+import ./plans { Plan }
+import ./results
 import ./rollback { Branch, Fork }
 import ./sketch { BranchId }
 import ./uncounted
+
+part risk
+
+// What to say about risk, at the end of the report.
+pub type Risk = left_out | shown
 
 fn count_names(fork: Fork, edit counts: Map<Text, Int>) {
   for branch in fork.branches {
@@ -162,7 +170,7 @@ fn Report.add_later_decisions(edit self, fork: Fork) {
   }
 }
 
-pub fn of(root: Fork, currency: Str) -> Text {
+pub fn of(root: Fork, currency: Str, risk: Risk = :left_out) -> Text {
   var report = Report { labels: label_branches(root), currency }
   notes = uncounted.notes(root)
   if not notes.is_empty() { report.lines.append([""] + notes) }
@@ -181,5 +189,6 @@ pub fn of(root: Fork, currency: Str) -> Text {
     ])
   }
 
+  if risk is :shown { report.add_risk(root) }
   report.lines[1..].map(line => "# {line}".trim_end() + "\n").join("")
 }

@@ -1,0 +1,78 @@
+// The report's last section, which shows what each plan may come to.
+part of report
+
+data NamedPlan { name: Text, prospect: Prospect }
+
+fn percent(chance: Fraction) -> Text { figures.rounded_percent(chance) + "%" }
+
+// Adds a line for this fork if it's a square, and for each later square that the plan reaches.
+fn Report.add_picks(edit self, fork: Fork, plan: Plan, title: Str) {
+  if plan is :pick(at, is_tied, _) {
+    mark = if is_tied { " (tied)" } else { "" }
+    @lines.push("  {title}: choose {@labels[fork.branches[at].id]}{mark}.")
+  }
+
+  @add_later_picks(fork, plan)
+}
+
+fn Report.add_later_picks(edit self, fork: Fork, plan: Plan) {
+  match plan {
+    :stop => {}
+    :pick(at, _, then) => @add_picks_after(fork.branches[at], then)
+    :wait(afterward) => for at, then in afterward { @add_picks_after(fork.branches[at], then) }
+  }
+}
+
+fn Report.add_picks_after(edit self, branch: Branch, plan: Plan) {
+  if branch.to is :fork(next) { @add_picks(next, plan, @title_after(branch, next)) }
+}
+
+fn Report.add_results(edit self, prospect: Prospect) {
+  var rows: List<List<Text>> = [["Result", "Chance", "This or worse", "Ends at"]]
+  var this_or_worse = whole(0)
+  for possible in prospect.results {
+    this_or_worse = this_or_worse.add(possible.chance)
+    rows.push([
+      figures.exact_amount(possible.amount, @currency),
+      percent(possible.chance),
+      percent(this_or_worse),
+      @names(possible.tips),
+    ])
+  }
+
+  @add_table(rows, [:right, :right, :right, :left])
+}
+
+fn Report.summary(self, name: Str, prospect: Prospect) -> List<Text> {
+  possible = prospect.results
+  [
+    name,
+    @amount(prospect.worth),
+    figures.exact_amount(possible[0].amount, @currency),
+    figures.exact_amount(possible[possible.size - 1].amount, @currency),
+    percent(results.chance_of_loss(possible)),
+  ]
+}
+
+fn Report.add_risk(edit self, root: Fork) {
+  var shown = List<NamedPlan>()
+  match root.kind {
+    :choice => for at, option in root.branches {
+      shown.push(NamedPlan {
+        name: @labels[option.id],
+        prospect: planner.best_with_option(root, at),
+      })
+    }
+    :chance => shown.push(NamedPlan { name: "Best plan", prospect: planner.best(root) })
+  }
+
+  var rows: List<List<Text>> = [["Plan", "Worth", "Worst", "Best", "Chance of a loss"]]
+  for named in shown { rows.push(@summary(named.name, named.prospect)) }
+  @lines.append(["", "Risk, after all costs:"])
+  @add_table(rows, [:left, :right, :right, :right, :right])
+  for named in shown {
+    @lines.append(["", "Plan: {named.name}"])
+    @add_later_picks(root, named.prospect.plan)
+    @add_results(named.prospect)
+  }
+}
