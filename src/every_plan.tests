@@ -49,6 +49,10 @@ pub fn starting_with(root: Fork, option: Branch) -> List<Listed> {
   all(root).filter(plan => plan.picks[0].option == option.id)
 }
 
+pub fn within(root: Fork, max_loss: Fraction) -> List<Listed> {
+  all(root).filter(plan => plan.ways.all(way => not way.amount.add(max_loss).is_negative()))
+}
+
 pub fn Listed.worth(self) -> Fraction {
   var sum = whole(0)
   for way in @ways { sum = sum.add(way.amount.mul(way.chance)) }

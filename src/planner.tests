@@ -46,6 +46,36 @@ test "each plan is the one that the model picks from all that there are" {
   }
 }
 
+test "so is the plan within a limit, and there's none only if the model has none" {
+  set_time_limit(120s)
+  var refused = 0, held_back = 0
+  for seed in 0..5000 {
+    drawn = any_tree(u32(seed), is_deep: seed % 3 == 0)
+    root = rollback.work_back(drawn)
+    for max_loss in [0, 1, 2, 3, 5, 8].map(amount => whole(amount)) {
+      rivals = every_plan.within(drawn, max_loss)
+      if best_within(root, max_loss) is some(found) {
+        expect_best_of(rivals, root, found)
+        if found.worth != root.value { held_back += 1 }
+      } else {
+        expect rivals.is_empty()
+        refused += 1
+      }
+    }
+  }
+
+  // The limits often mattered, in both ways.
+  expect refused > 100 and held_back > 100
+}
+
+test "a limit counts the costs before a square, and may be lost exactly" {
+  later = fork(:choice, [coin(0, 100), branch(pays(1))])
+  root = rollback.work_back(fork(:choice, [branch(:fork(later), cost: 10)]))
+  expect best_within(root, whole(10))?.worth == whole(40)
+  expect best_within(root, ratio(999_999, 100_000))?.worth == whole(-9)
+  expect best_within(root, ratio(899_999, 100_000)) is none
+}
+
 fn chances(found: Prospect) -> List<(Fraction, Fraction)> {
   found.results.map(possible => (possible.amount, possible.chance))
 }
@@ -84,6 +114,11 @@ test "reordering branches changes no plan's results or chances" {
     shuffle_branches(edit drawn, edit dice)
     reordered = rollback.work_back(drawn)
     expect chances(best(root)) == chances(best(reordered))
+    for max_loss in [0, 2, 4].map(amount => whole(amount)) {
+      expect best_within(root, max_loss).map(found => chances(found))
+        == best_within(reordered, max_loss).map(found => chances(found))
+    }
+
     if root.kind is :chance { continue }
     for at, option in root.branches {
       moved = reordered.branches.find_where(same => same.id == option.id) else panic("it's lost")
