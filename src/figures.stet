@@ -92,6 +92,16 @@ pub fn parse(text: Str) -> Figure? {
   figure
 }
 
+// Reads an amount that's written like a cost, with no currency sign.
+pub fn parse_plain_cost(text: Str) -> Fraction? {
+  figure = try parse(text)
+  if figure.form is :share or figure.currency is not none or figure.value.is_negative() {
+    return none
+  }
+
+  figure.value
+}
+
 // Writes the size of a number, rounded to this many places, with no trailing zeros.
 fn decimal_text(value: Fraction, places: Size) -> Text {
   scaled = value.top.abs().mul(power_of_ten(places))

@@ -14,7 +14,7 @@ import ./uncounted
 part risk
 
 // What to say about risk, at the end of the report.
-pub type Risk = left_out | shown
+pub type Risk = left_out | shown | with_limit(max_loss: Fraction)
 
 fn count_names(fork: Fork, edit counts: Map<Text, Int>) {
   for branch in fork.branches {
@@ -189,6 +189,6 @@ pub fn of(root: Fork, currency: Str, risk: Risk = :left_out) -> Text {
     ])
   }
 
-  if risk is :shown { report.add_risk(root) }
+  if risk is not :left_out { report.add_risk(root, risk) }
   report.lines[1..].map(line => "# {line}".trim_end() + "\n").join("")
 }

@@ -1,7 +1,7 @@
 // The report's last section, which shows what each plan may come to.
 part of report
 
-data NamedPlan { name: Text, prospect: Prospect }
+data NamedPlan { name: Text, prospect: Prospect, is_for_option: Bool = false }
 
 fn percent(chance: Fraction) -> Text { figures.rounded_percent(chance) + "%" }
 
@@ -54,16 +54,28 @@ fn Report.summary(self, name: Str, prospect: Prospect) -> List<Text> {
   ]
 }
 
-fn Report.add_risk(edit self, root: Fork) {
-  var shown = List<NamedPlan>()
-  match root.kind {
-    :choice => for at, option in root.branches {
-      shown.push(NamedPlan {
-        name: @labels[option.id],
-        prospect: planner.best_with_option(root, at),
-      })
+fn Report.best_plans(self, root: Fork) -> List<NamedPlan> {
+  if root.kind is :chance {
+    return [NamedPlan { name: "Best plan", prospect: planner.best(root) }]
+  }
+
+  var found = List<NamedPlan>()
+  for at, option in root.branches {
+    prospect = planner.best_with_option(root, at)
+    found.push(NamedPlan { name: @labels[option.id], prospect, is_for_option: true })
+  }
+
+  found
+}
+
+fn Report.add_risk(edit self, root: Fork, risk: Risk) {
+  var shown = @best_plans(root), closing = List<Text>()
+  if risk is :with_limit(max_loss) {
+    limit = figures.exact_amount(max_loss, @currency)
+    match planner.best_within(root, max_loss) {
+      some(prospect) => shown.push(NamedPlan { name: "Within {limit}", prospect })
+      none => closing = ["", "No plan keeps the loss within {limit}."]
     }
-    :chance => shown.push(NamedPlan { name: "Best plan", prospect: planner.best(root) })
   }
 
   var rows: List<List<Text>> = [["Plan", "Worth", "Worst", "Best", "Chance of a loss"]]
@@ -72,7 +84,14 @@ fn Report.add_risk(edit self, root: Fork) {
   @add_table(rows, [:left, :right, :right, :right, :right])
   for named in shown {
     @lines.append(["", "Plan: {named.name}"])
-    @add_later_picks(root, named.prospect.plan)
+    if named.is_for_option {
+      @add_later_picks(root, named.prospect.plan)
+    } else {
+      @add_picks(root, named.prospect.plan, root_title(root))
+    }
+
     @add_results(named.prospect)
   }
+
+  @lines.append(closing)
 }
