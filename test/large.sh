@@ -14,6 +14,20 @@ test "$(grep -c '(best)' out)" = 50
 "$PROGRAM" out > again
 cmp out again
 
+# Each option gets a plan, and the plan within a limit breaks the tie.
+"$PROGRAM" --max-loss 0 wide > out
+test "$(grep -c '^# Plan: ' out)" = 50001
+grep -qxF '#   At the start: choose Plan 999 (tied).' out
+
+# One circle with 50,000 outcomes, which have 1,000 results between them.
+awk 'BEGIN {
+  for (i = 0; i < 50000; i++)
+    printf "%s  0.002%%\n%s+-- Case %d -- %d\n", i ? "   |" : "    ", i ? "   " : "( )", i, i % 1000 - 250
+}' > likely
+"$PROGRAM" --risk likely > out
+grep -qE '^#   Best plan +249.5 +-250 +749 +25%$' out
+test "$(grep -c ' and 47 others$' out)" = 1000
+
 # With an amount and a probability in every name, each option gets both notes.
 sed 's/Plan \([0-9]*\)/Plan \1k, 10% off/' wide > noted
 "$PROGRAM" noted > out
@@ -45,6 +59,10 @@ long_path 4999 > longest
 grep -qE '^#   payoff of s4998 +7 +3 +down 4 +Stay$' out
 "$PROGRAM" out > again
 cmp out again
+
+# Both of its plans that go that way have a line for every square.
+"$PROGRAM" --max-loss 0 longest > out
+test "$(grep -c '^#   After s[0-9]*: choose ' out)" = 4998
 
 # Notes are found all the way to its end.
 sed 's/ s\([0-9]*\) / s $\1 /g' longest > noted
