@@ -1,6 +1,6 @@
 // A plan picks one option at each square that it reaches. This follows one to its results.
 import ./fraction { Fraction, whole }
-import ./results { Ending, Result }
+import ./results { Result }
 import ./rollback { Branch, Fork }
 
 // What to do at a fork, and at each fork after it.
@@ -14,11 +14,11 @@ fn add_endings_after(
   plan: Plan,
   spent_before: Fraction,
   chance: Fraction,
-  edit endings: List<Ending>,
+  edit endings: List<Result>,
 ) {
   spent = spent_before.add(branch.cost else whole(0))
   match branch.to {
-    :payoff(amount) => endings.push(Ending { tip: branch.id, amount: amount.sub(spent), chance })
+    :payoff(amount) => endings.push(Result { amount: amount.sub(spent), chance, tips: [branch.id] })
     :fork(next) => add_endings(next, plan, spent, chance, edit endings)
   }
 }
@@ -29,7 +29,7 @@ fn add_endings(
   plan: Plan,
   spent: Fraction,
   chance: Fraction,
-  edit endings: List<Ending>,
+  edit endings: List<Result>,
 ) {
   match plan {
     :stop => panic("a plan covers every fork that it reaches")
@@ -43,14 +43,14 @@ fn add_endings(
 
 // The results of following the plan from this fork, lowest first, with their tips top down.
 pub fn results_from(fork: Fork, plan: Plan) -> List<Result> {
-  var endings = List<Ending>()
+  var endings = List<Result>()
   add_endings(fork, plan, whole(0), whole(1), edit endings)
   results.tally(endings)
 }
 
 // The same from the start of a branch, supposing that it's taken.
 pub fn results_after(branch: Branch, plan: Plan) -> List<Result> {
-  var endings = List<Ending>()
+  var endings = List<Result>()
   add_endings_after(branch, plan, whole(0), whole(1), edit endings)
   results.tally(endings)
 }

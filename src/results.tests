@@ -2,9 +2,9 @@ import ./helpers { ratio }
 
 // Each amount is as likely as any other, and its tip is its position.
 fn tally_of(amounts: [Int]) -> List<Result> {
-  var endings = List<Ending>()
+  var endings = List<Result>()
   for tip, amount in amounts {
-    endings.push(Ending { tip, amount: whole(amount), chance: ratio(1, amounts.size) })
+    endings.push(Result { amount: whole(amount), chance: ratio(1, amounts.size), tips: [tip] })
   }
 
   tally(endings)
