@@ -228,3 +228,62 @@ pub proof fn terms_change_sides(a: Exactly, b: Exactly, c: Exactly) {
   minus_undoes_plus(b, c)
   plus_keeps_order(minus(a, b), c, b)
 }
+
+pub proof fn zero_and_one_change_nothing(a: Exactly) {
+  spec zero = whole_number(0)
+  claim plus(a, zero) == a, plus(zero, a) == a, minus(a, zero) == a
+  claim times(a, whole_number(1)) == a, times(whole_number(1), a) == a
+  claim times(a, zero) == zero, times(zero, a) == zero
+
+  times_zero_and_one(a)
+  times_commutes(a, zero)
+  times_commutes(a, whole_number(1))
+}
+
+pub proof fn scaled_sum_grows(start: Exactly, k: Exactly, sum: Exactly, term: Exactly) {
+  claim plus(plus(start, times(k, sum)), times(k, term)) == plus(start, times(k, plus(sum, term)))
+
+  times_distributes(k, sum, term)
+  plus_associates(start, times(k, sum), times(k, term))
+}
+
+pub proof fn minus_twice(a: Exactly, b: Exactly, c: Exactly) {
+  claim minus(minus(a, b), c) == minus(a, plus(c, b))
+
+  (x, y, z) = (a.unreduced(), b.unreduced(), c.unreduced())
+  cross_multiply(x.sub(y).sub(z), x.sub(z.add(y)))
+}
+
+pub proof fn minus_keeps_order(a: Exactly, b: Exactly, c: Exactly) {
+  claim is_less(minus(a, c), minus(b, c)) == is_less(a, b)
+
+  plus_keeps_order(minus(a, c), minus(b, c), c)
+  minus_undoes_plus(a, c)
+  minus_undoes_plus(b, c)
+}
+
+proof fn differences_add_up(a: Exactly, b: Exactly, c: Exactly, d: Exactly) {
+  claim plus(minus(a, b), minus(c, d)) == minus(plus(a, c), plus(b, d))
+
+  (w, x, y, z) = (a.unreduced(), b.unreduced(), c.unreduced(), d.unreduced())
+  cross_multiply(w.sub(x).add(y.sub(z)), w.add(y).sub(x.add(z)))
+}
+
+// A step of a weighted sum, with the same shift taken from each of its values.
+pub proof fn shifted_sum_grows(
+  sum: Exactly,
+  weights: Exactly,
+  weight: Exactly,
+  value: Exactly,
+  shift: Exactly,
+) {
+  claim plus(minus(sum, times(weights, shift)), times(weight, minus(value, shift)))
+    == minus(plus(sum, times(weight, value)), times(plus(weights, weight), shift))
+
+  times_distributes_over_minus(weight, value, shift)
+  differences_add_up(sum, times(weights, shift), times(weight, value), times(weight, shift))
+  times_distributes(shift, weights, weight)
+  times_commutes(shift, weights)
+  times_commutes(shift, weight)
+  times_commutes(shift, plus(weights, weight))
+}
