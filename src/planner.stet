@@ -5,10 +5,13 @@
 import ./exact { Exactly, is_less, minus, plus, times, whole_number }
 import ./fraction { Fraction, whole }
 import ./plans {
-  Plan, can_happen, is_plan_after, is_plan_from, worth_after, worth_from, worth_of_first,
+  Plan, can_happen, is_plan_after, is_plan_from, keeps_limit_after, keeps_limit_from, worth_after,
+  worth_from, worth_of_first,
 }
 import ./results { Result }
 import ./rollback { Branch, Fork }
+
+part proofs/searches
 
 // A plan for a whole tree, and what it may come to.
 pub type Prospect {
@@ -25,34 +28,10 @@ data Rated { plan: Plan, worth: Fraction }
 // An option of a square, with the best plan after it.
 data Candidate { at: Size, then: Plan }
 
-// It's a plan for this fork, and has that plan's worth. With no limit there's always one, and it's
-// worth what the drawing says, less what was spent.
-spec fn is_rated_from(fork: Fork, found: Rated?, spent: Fraction, max_loss: Fraction?) -> Bool {
-  rated = found else return max_loss is not none
-  is_plan_from(fork, rated.plan)
-    and rated.worth.exactly() == worth_from(fork, rated.plan, spent.exactly())
-    and if max_loss is none {
-      rated.worth.exactly() == minus(fork.value.exactly(), spent.exactly())
-    }
-}
-
-spec fn is_rated_after(
-  branch: Branch,
-  found: Rated?,
-  spent: Fraction,
-  max_loss: Fraction?,
-) -> Bool {
-  rated = found else return max_loss is not none
-  is_plan_after(branch, rated.plan)
-    and rated.worth.exactly() == worth_after(branch, rated.plan, spent.exactly())
-    and if max_loss is none {
-      rated.worth.exactly() == minus(branch.value.exactly(), spent.exactly())
-    }
-}
-
 // Returns none if every plan may lose more than the limit, as the functions below do.
 fn best_after(branch: Branch, spent_before: Fraction, max_loss: Fraction?) -> Rated? {
-  claim is_rated_after(branch, result, spent_before, max_loss)
+  claim is_rated_after(branch, result, spent_before.exactly(), max_loss)
+  claim is_best_after(branch, result, spent_before.exactly(), max_loss)
 
   proof exact.minus_twice(
     rollback.worth(branch.to),
@@ -62,15 +41,17 @@ fn best_after(branch: Branch, spent_before: Fraction, max_loss: Fraction?) -> Ra
   spent = spent_before.add(branch.cost else whole(0))
   match branch.to {
     :payoff(amount) => {
-      if max_loss is some(limit) and limit.is_below(spent.sub(amount)) { return none }
-      Rated { plan: :stop, worth: amount.sub(spent) }
+      worth = amount.sub(spent)
+      if max_loss is some(limit) and worth.is_below(whole(0).sub(limit)) { return none }
+      Rated { plan: :stop, worth }
     }
     :fork(next) => best_from(next, spent, max_loss)
   }
 }
 
 fn best_from(fork: Fork, spent: Fraction, max_loss: Fraction?) -> Rated? {
-  claim is_rated_from(fork, result, spent, max_loss)
+  claim is_rated_from(fork, result, spent.exactly(), max_loss)
+  claim is_best_from(fork, result, spent.exactly(), max_loss)
 
   match fork.kind {
     :choice => best_at_choice(fork, spent, max_loss)
@@ -80,35 +61,19 @@ fn best_from(fork: Fork, spent: Fraction, max_loss: Fraction?) -> Rated? {
 
 fn best_at_event(event: Fork, spent: Fraction, max_loss: Fraction?) -> Rated? {
   proved require event.kind is :chance
-  claim is_rated_from(event, result, spent, max_loss)
+  claim is_rated_from(event, result, spent.exactly(), max_loss)
+  claim is_best_from(event, result, spent.exactly(), max_loss)
 
-  proof exact.zero_and_one_change_nothing(spent.exactly())
-  proof exact.zero_and_one_change_nothing(whole_number(0))
+  proof drawn_worth_adds_up(event, spent.exactly())
   var afterward = List<Plan>(), worth = whole(0)
   for at, outcome in event.branches {
-    invariant afterward.size == at
-    invariant every i in 0..at {
-      if can_happen(event.branches[i]) { is_plan_after(event.branches[i], afterward[i]) }
-    }
-
+    invariant afterward.size == at and are_best_so_far(event, afterward, spent.exactly(), max_loss)
     invariant worth.exactly() == worth_of_first(event, afterward, spent.exactly(), at)
     invariant if max_loss is none {
-      worth.exactly() == minus(
-        rollback.weighted_sum(event.branches[..at]),
-        times(plans.share_of_first(event, at), spent.exactly()),
-      )
+      worth.exactly() == drawn_worth_of_first(event, spent.exactly(), at)
     }
 
     spec before = afterward
-    proof exact.shifted_sum_grows(
-      rollback.weighted_sum(event.branches[..at]),
-      plans.share_of_first(event, at),
-      outcome.probability.exactly(),
-      outcome.value.exactly(),
-      spent.exactly(),
-    )
-    proof exact.zero_and_one_change_nothing(worth.exactly())
-    proof exact.zero_and_one_change_nothing(minus(outcome.value.exactly(), spent.exactly()))
     if outcome.probability.is_zero() {
       afterward.push(:stop)
     } else {
@@ -117,17 +82,12 @@ fn best_at_event(event: Fork, spent: Fraction, max_loss: Fraction?) -> Rated? {
       afterward.push(take found.plan)
     }
 
+    proof drawn_worth_grows(event, spent.exactly(), at)
     proof later_outcomes_are_ignored(event, before, afterward, spent.exactly(), at)
   }
 
+  proof best_parts_make_the_best(event, afterward, spent.exactly(), max_loss)
   Rated { plan: :wait(afterward), worth }
-}
-
-proof fn later_outcomes_are_ignored(event: Fork, a: [Plan], b: [Plan], spent: Exactly, count: Int) {
-  require 0 <= count <= a.size <= b.size, every i in 0..count { identical(a[i], b[i]) }
-  claim worth_of_first(event, a, spent, count) == worth_of_first(event, b, spent, count)
-
-  if count > 0 { later_outcomes_are_ignored(event, a, b, spent, count - 1) }
 }
 
 // Returns the position of the safest, or of the first of several that are equally safe.
@@ -154,29 +114,12 @@ fn find_safest(decision: Fork, tied: [Candidate]) -> Size {
 
 fn best_at_choice(decision: Fork, spent: Fraction, max_loss: Fraction?) -> Rated? {
   proved require decision.kind is :choice
-  claim is_rated_from(decision, result, spent, max_loss)
+  claim is_rated_from(decision, result, spent.exactly(), max_loss)
+  claim is_best_from(decision, result, spent.exactly(), max_loss)
 
   var leaders = List<Candidate>(), worth = whole(0)
   for at, option in decision.branches {
-    invariant every leader in leaders {
-      leader.at < at
-        and is_rated_after(
-          decision.branches[leader.at],
-          Rated { plan: leader.then, worth },
-          spent,
-          max_loss,
-        )
-    }
-
-    invariant if max_loss is none {
-      every i in 0..at {
-        leaders.size > 0
-          and not is_less(
-            worth.exactly(),
-            minus(decision.branches[i].value.exactly(), spent.exactly()),
-          )
-      }
-    }
+    invariant are_leading(decision, at, leaders, worth, spent.exactly(), max_loss)
 
     found = best_after(option, spent, max_loss) else continue
     if leaders.is_empty() or worth.is_below(found.worth) {
@@ -190,15 +133,7 @@ fn best_at_choice(decision: Fork, spent: Fraction, max_loss: Fraction?) -> Rated
   if leaders.is_empty() { return none }
   is_tied = leaders.size > 1
   chosen = leaders.remove(if is_tied { find_safest(decision, leaders) } else { 0 })
-  prove every option in decision.branches {
-    not is_less(
-      minus(decision.value.exactly(), spent.exactly()),
-      minus(option.value.exactly(), spent.exactly()),
-    )
-  } by {
-    exact.minus_keeps_order(decision.value.exactly(), option.value.exactly(), spent.exactly())
-  }
-
+  proof spending_keeps_the_best(decision, spent.exactly())
   Rated { plan: :pick(chosen.at, is_tied, take chosen.then), worth }
 }
 
@@ -218,6 +153,27 @@ pub fn best(root: Fork) -> Prospect {
 
 // The best plan that can't lose more than this, or none if every plan can.
 pub fn best_within(root: Fork, max_loss: Fraction) -> Prospect? {
+  claim if result is some(found) {
+    is_plan_from(root, found.plan)
+      and found.worth.exactly() == worth_from(root, found.plan, whole_number(0))
+      and keeps_limit_from(root, found.plan, whole_number(0), max_loss)
+  }
+
+  // None of the results that are shown loses more than the limit.
+  claim if result is some(found) {
+    every possible in found.results {
+      not is_less(possible.amount.exactly(), minus(whole_number(0), max_loss.exactly()))
+    }
+  }
+
+  // If any plan keeps the limit, one is found that's worth at least as much.
+  claim every rival: Plan {
+    if is_plan_from(root, rival) and keeps_limit_from(root, rival, whole_number(0), max_loss) {
+      result is some(found)
+        and not is_less(found.worth.exactly(), worth_from(root, rival, whole_number(0)))
+    }
+  }
+
   prospect_of(root, try best_from(root, whole(0), max_loss))
 }
 

@@ -287,3 +287,23 @@ pub proof fn shifted_sum_grows(
   times_commutes(shift, weight)
   times_commutes(shift, plus(weights, weight))
 }
+
+pub proof fn weighted_step_keeps_order(
+  sum: Exactly,
+  other_sum: Exactly,
+  weight: Exactly,
+  value: Exactly,
+  other_value: Exactly,
+) {
+  require is_less(whole_number(0), weight),
+    not is_less(sum, other_sum),
+    not is_less(value, other_value)
+  claim not is_less(plus(sum, times(weight, value)), plus(other_sum, times(weight, other_value)))
+
+  (term, other_term) = (times(weight, value), times(weight, other_value))
+  times_keeps_or_reverses_order(weight, value, other_value)
+  plus_keeps_order(sum, other_sum, term)
+  plus_keeps_order(term, other_term, other_sum)
+  plus_commutes(other_sum, term)
+  plus_commutes(other_sum, other_term)
+}
