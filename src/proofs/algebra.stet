@@ -234,10 +234,6 @@ pub proof fn zero_and_one_change_nothing(a: Exactly) {
   claim plus(a, zero) == a, plus(zero, a) == a, minus(a, zero) == a
   claim times(a, whole_number(1)) == a, times(whole_number(1), a) == a
   claim times(a, zero) == zero, times(zero, a) == zero
-
-  times_zero_and_one(a)
-  times_commutes(a, zero)
-  times_commutes(a, whole_number(1))
 }
 
 pub proof fn scaled_sum_grows(start: Exactly, k: Exactly, sum: Exactly, term: Exactly) {
@@ -259,7 +255,6 @@ pub proof fn minus_keeps_order(a: Exactly, b: Exactly, c: Exactly) {
 
   plus_keeps_order(minus(a, c), minus(b, c), c)
   minus_undoes_plus(a, c)
-  minus_undoes_plus(b, c)
 }
 
 proof fn differences_add_up(a: Exactly, b: Exactly, c: Exactly, d: Exactly) {
@@ -283,9 +278,6 @@ pub proof fn shifted_sum_grows(
   times_distributes_over_minus(weight, value, shift)
   differences_add_up(sum, times(weights, shift), times(weight, value), times(weight, shift))
   times_distributes(shift, weights, weight)
-  times_commutes(shift, weights)
-  times_commutes(shift, weight)
-  times_commutes(shift, plus(weights, weight))
 }
 
 pub proof fn weighted_step_keeps_order(
@@ -304,6 +296,4 @@ pub proof fn weighted_step_keeps_order(
   times_keeps_or_reverses_order(weight, value, other_value)
   plus_keeps_order(sum, other_sum, term)
   plus_keeps_order(term, other_term, other_sum)
-  plus_commutes(other_sum, term)
-  plus_commutes(other_sum, other_term)
 }

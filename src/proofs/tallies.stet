@@ -12,7 +12,6 @@ proof fn one_splits_off(results: [Result], at: Int) {
   (before, last) = (results[..results.size - 1], results[results.size - 1])
   if at < before.size {
     one_splits_off(before, at)
-    prove results.without(at) == before.without(at) + [last]
     exact.last_terms_swap(
       total_chance(before.without(at)),
       one.chance.exactly(),
@@ -23,8 +22,6 @@ proof fn one_splits_off(results: [Result], at: Int) {
       times(one.chance.exactly(), one.amount.exactly()),
       times(last.chance.exactly(), last.amount.exactly()),
     )
-  } else {
-    prove results.without(at) == before
   }
 }
 
@@ -33,11 +30,8 @@ proof fn order_is_ignored(a: [Result], b: [Result]) {
   decreases a.size
   claim total_chance(a) == total_chance(b), average(a) == average(b)
 
-  permutation_size(a, b)
   if a.last() is some(last) {
-    permutation_count_of(a, b, last)
     at = b.find_where(other => identical(other, last)) else b.size
-    prove at < b.size
     one_splits_off(b, at)
     order_is_ignored(a[..a.size - 1], b.without(at))
   }
@@ -54,10 +48,9 @@ proof fn chances_join(results: [Result], ending: Result) {
     == plus(average(results), times(ending.chance.exactly(), amount))
 
   (first, second) = (results[results.size - 1].chance.exactly(), ending.chance.exactly())
+
+  // Both sums are regrouped in the same way, and then the amount is factored out of the average.
   exact.plus_associates(total_chance(before), first, second)
   exact.plus_associates(average(before), times(first, amount), times(second, amount))
   exact.times_distributes(amount, first, second)
-  exact.times_commutes(amount, chance)
-  exact.times_commutes(amount, first)
-  exact.times_commutes(amount, second)
 }
