@@ -5,6 +5,8 @@ import ./odds
 import ./results { Result, are_affordable, average, is_affordable, total_chance }
 import ./rollback { Branch, Fork, charge }
 
+part proofs/endings
+
 // What to do at a fork, and at each fork after it.
 pub type Plan =
   | stop  // at a tip, or after an outcome that can't happen
@@ -108,13 +110,6 @@ fn add_endings_after(
   }
 }
 
-// The probabilities of the first few outcomes, added up.
-pub spec fn share_of_first(event: Fork, count: Int) -> Exactly {
-  require 0 <= count <= event.branches.size
-
-  odds.total(event.branches.map(outcome => outcome.probability)[..count])
-}
-
 // The fork is reached with this chance, and this much has been spent on the way.
 fn add_endings(
   fork: Fork,
@@ -133,55 +128,32 @@ fn add_endings(
         and keeps_limit_from(fork, plan, spent.exactly(), max_loss))
   }
 
-  proof exact.zero_and_one_change_nothing(chance.exactly())
-  proof exact.zero_and_one_change_nothing(total_chance(endings))
-  proof exact.zero_and_one_change_nothing(average(endings))
+  proof nothing_is_added_yet(chance.exactly(), endings)
   match plan {
     :stop => panic("a plan covers every fork that it reaches")
     :pick(at, _, then) => add_endings_after(fork.branches[at], then, spent, chance, edit endings)
     :wait(afterward) => for at, outcome in fork.branches {
-      invariant total_chance(endings)
-        == plus(total_chance(old endings), times(chance.exactly(), share_of_first(fork, at)))
-      invariant average(endings) == plus(
-        average(old endings),
-        times(chance.exactly(), worth_of_first(fork, afterward, spent.exactly(), at)),
+      invariant has_added_first(
+        fork,
+        afterward,
+        spent.exactly(),
+        chance.exactly(),
+        at,
+        old endings,
+        endings,
       )
-      invariant every max_loss: Fraction? {
-        are_affordable(endings, max_loss)
-          == (are_affordable(old endings, max_loss) and every i in 0..at {
-            if can_happen(fork.branches[i]) {
-              keeps_limit_after(fork.branches[i], afterward[i], spent.exactly(), max_loss)
-            }
-          })
-      }
 
-      spec share = outcome.probability.exactly()
-      proof exact.zero_and_one_change_nothing(share_of_first(fork, at))
-      proof exact.scaled_sum_grows(
-        total_chance(old endings),
+      proof outcome_adds_its_part(
+        fork,
+        afterward,
+        spent.exactly(),
         chance.exactly(),
-        share_of_first(fork, at),
-        share,
-      )
-      proof exact.scaled_sum_grows(
-        average(old endings),
-        chance.exactly(),
-        worth_of_first(fork, afterward, spent.exactly(), at),
-        times(share, worth_after(outcome, afterward[at], spent.exactly())),
-      )
-      proof exact.times_associates(
-        chance.exactly(),
-        share,
-        worth_after(outcome, afterward[at], spent.exactly()),
+        at,
+        old endings,
       )
       if outcome.probability.is_zero() { continue }
-      add_endings_after(
-        outcome,
-        afterward[at],
-        spent,
-        chance.mul(outcome.probability),
-        edit endings,
-      )
+      outcome_chance = chance.mul(outcome.probability)
+      add_endings_after(outcome, afterward[at], spent, outcome_chance, edit endings)
     }
   }
 }
