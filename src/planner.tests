@@ -126,3 +126,23 @@ test "reordering branches changes no plan's results or chances" {
     }
   }
 }
+
+// Pays 5 on average, with this many eighths of a chance at each end.
+fn spread(eighths: Int, reach: Int) -> sketch.Branch {
+  ends = [5 - reach, 5 + reach].map(amount => branch(pays(amount), ratio(eighths, 8)))
+  branch(:fork(fork(:chance, ends + [branch(pays(5))])))
+}
+
+test "nor does it when tied options have the same results, with other chances" {
+  var options: List<sketch.Branch> = [
+    spread(each(0..=4), each(1, 7)),
+    spread(each(0..=4), each(1, 7)),
+    spread(3, 7),
+  ]
+  root = rollback.work_back(fork(:choice, options))
+  options.reverse()
+  reordered = rollback.work_back(fork(:choice, options))
+  expect chances(best(root)) == chances(best(reordered))
+  expect best_within(root, whole(0)).map(found => chances(found))
+    == best_within(reordered, whole(0)).map(found => chances(found))
+}
