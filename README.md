@@ -2,11 +2,14 @@
 
 Reads a decision tree that's drawn sideways in plain text, and works back to the average value of
 every branch. It redraws the tree with the best choices marked, and shows how far each estimate can
-move before a choice changes.
+move before a choice changes. It can also show what each plan could lose, and find the best plan within
+a limit.
 
     stet build
     tmp/main samples/deal.txt
     tmp/main --ascii < samples/tender.txt
+    tmp/main --risk samples/tender.txt
+    tmp/main --max-loss 30k samples/tender.txt
 
 The first sample is this sketch:
 
@@ -94,6 +97,50 @@ word make no difference, and a whole number doesn't count. It gives:
 **A plain number gets no note.** So `Pursue (20,000)` is never charged, and beside a 30%, `Lose 50` is
 filled in as 70%, with no warning.
 
+## What could be lost
+
+A *plan* picks one option at each square that it reaches. It never reaches a branch whose probability
+is 0. A *result* is a tip's payoff less every cost on the way from the root, and a *loss* is a result
+below 0.
+
+**`--risk`** adds a section to the end of each tree's report. If the root is a square, each of its
+options gets a plan. If it's a circle, there's one, called `Best plan`. At later squares a plan picks
+the best option. For the second sample, the section starts:
+
+```
+# Risk, after all costs:
+#
+#   Plan            Worth     Worst      Best  Chance of a loss
+#   Pursue       $148,400  -$55,000  $415,000               58%
+#   Subcontract  $135,000  $135,000  $135,000                0%
+#
+# Plan: Pursue
+#   Price, after Shortlisted: choose Bid low.
+#
+#     Result  Chance  This or worse  Ends at
+#   -$55,000     18%            18%  Bid low > Lose
+#   -$40,000     40%            58%  Dropped
+#   $415,000     42%           100%  Bid low > Win
+```
+
+Equal results share a row. Results are shown in full, and worths and percentages may be rounded.
+
+Among tied options a plan picks the safest, and its line says `(tied)`. Go up from the lowest result: at
+the first amount where two options' chances differ, the safer has the smaller chance. If they never
+differ, it picks the upper one.
+
+**`--max-loss AMOUNT`** does all that, and adds a last plan, called like `Within $30,000`. It's the plan
+with the highest worth among those that can't lose more than AMOUNT. Losing exactly AMOUNT is allowed.
+It may pick options that aren't marked best, and its ties are among the options that can keep the
+limit, at their worth under it. If there's no such plan, the section ends with
+`No plan keeps the loss within $30,000.`, and the exit code is unchanged.
+
+Write AMOUNT like a cost with no currency sign, such as `0`, `30,000` or `30k`. It's in each tree's own
+currency. Anything else, a negative amount included, is a wrong option.
+
+Neither option changes the rest of the output, and a rejected tree gets no section. The section is all
+comments, so the output still reads back.
+
 ## What's proved, and what's tested
 
 The proofs start at a tree that has been read, and stop at the numbers that are handed over for
@@ -116,6 +163,10 @@ These are proved for every tree:
   favors are then best. So an estimate with no flip point can't change the choice, though a cost that
   you didn't draw still could. This supposes that no two branches were given the same id, which is only
   tested.
+- A plan's chances add up to exactly one, and its results average exactly to its worth. An option's plan
+  is worth what that option is in the drawing, and `Best plan` what the root is.
+- The plan within a limit can't reach a tip that loses more than the limit, and lists no such result.
+  No plan that keeps the limit is worth more, and none is found only when there's none.
 
 These are only tested:
 - Reading the drawing, and giving each figure to its own branch. Generated trees are drawn as if by
@@ -128,7 +179,12 @@ These are only tested:
 - Printing. On generated trees, each value, mark and verdict is compared with a slow model that adds up
   every path of every plan, and each row of a table with its flip point. That covers rounding, and the
   Now and Move columns. Redrawn trees are also read back, with odd names too.
+- Which of several tied options a plan picks, and so that reordering branches changes no plan's results
+  or chances. That goes for each row of a plan's results too, beyond their total, their average and the
+  limit, and for Worst, Best and the chance of a loss. On generated trees, the whole risk section is
+  compared with a slow model that lists every plan, and the branches are shuffled.
+- Reading the amount after `--max-loss`, and that neither option changes the rest of the output.
 - The limit of 5,000 squares and circles on a path, and the exit codes.
 
-The model checks the values and the flip points as well, with up to nine forks on a path. No rule rests
+The models check the values, the flip points and the plans as well, with up to nine forks on a path. No rule rests
 on a check at run time.
