@@ -186,5 +186,5 @@ These are only tested:
 - Reading the amount after `--max-loss`, and that neither option changes the rest of the output.
 - The limit of 5,000 squares and circles on a path, and the exit codes.
 
-The models check the values, the flip points and the plans as well, with up to nine forks on a path. No rule rests
-on a check at run time.
+The models check the values, the flip points and the plans as well, with up to nine forks on a path.
+No rule rests on a check at run time.
