@@ -1,7 +1,11 @@
 # Notes
 
 ## Open questions about the spec
-None.
+- Should a report be marked as the program's? Its lines are comments, and copying them would break
+  rule 9, so an old report isn't counted among my comments. Nothing marks it, so it's known by its
+  place and its wording (see the last rules below). A comment of mine that's below a redrawn tree, and
+  is worded just as a report would be at that point, is taken for part of it and isn't copied. A mark
+  would settle that, but would change the reports.
 
 ## Rules that must always hold
 1. The probabilities that leave a chance event add up to exactly one, or the event is rejected. A
@@ -16,7 +20,7 @@ None.
 7. An amount in the name of a branch with no cost, or a probability in an option's name, is never
    passed over in silence.
 8. A note changes no value, mark or flip point, and a tree that needs none prints nothing extra.
-9. Running the output again gives the same output, notes included.
+9. Running the output again gives the same output, notes and comments included.
 10. A plan's chances add up to exactly one, and its results average exactly to its worth. For an
     option's plan, that's the option's worth in the drawing.
 11. The plan within a limit can never lose more than it, and no plan that keeps the limit is worth
@@ -24,6 +28,8 @@ None.
 12. Reordering branches on the page changes no plan's results or chances.
 13. `--risk` and `--max-loss` only add comments to the end of a tree's report. They don't change the
     drawing, its marks, the notes, the verdicts or the flip points.
+14. Each of my comments on a tree that's worked out is printed once, above that tree, in my order.
+15. A comment changes no value, mark, note, flip point or plan.
 
 ## Other rules
 - Text that can't be attached, or a line that can't be followed, stops the whole file, since it could
@@ -66,8 +72,7 @@ None.
 - Text to the left of a root is its name. It's reported if it's a figure, or is directly above or below
   another tree's branch.
 - A dash at either end of a name above a line is dropped, as in `Win - 30%`.
-- `worth …` above a branch is skipped when it's read, and worked out again. Comments aren't copied to
-  the output.
+- `worth …` above a branch is skipped when it's read, and worked out again.
 - `70% (filled in)` counts as written when it's read back, since nothing shows whether it or a sibling
   was edited. So after an edit to either one, the event is rejected until they add up again, or one is
   replaced with `?`.
@@ -88,3 +93,13 @@ None.
   one was picked. A square with a single option gets a line too.
 - The amount after `--max-loss` is the figure alone, so `cost 30k` and `(30k)` are refused. As in a
   cost, `+30k` is 30,000 and `-0` is 0.
+- In a comment, a control character is whatever a drawing would be refused for, so a mark that sets the
+  direction of text becomes a space too. Any kind of space is dropped from a comment's end.
+- Only a tree with a `worth …` above some branch can have an old report, and it has at most one,
+  between it and the next tree. That's left out even if the tree has been edited or is now rejected, or
+  the options have changed.
+- A line is part of an old report if it has a report's wording, with any names and figures, and comes
+  in a report's order. Any other line is mine, even in the middle of a report, and so is one that I've
+  reworded. Each paragraph after the first takes one `#` with it.
+- After a blank line, an old report only goes on with a new paragraph that still has its `#`. It never
+  goes on into the last run of comments above another tree, since that's where mine are printed.
