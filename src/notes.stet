@@ -20,6 +20,7 @@ pub type Note =
   | left_out  // a ? in place of a probability
   | name(Text)
   | probability_or_cost(Figure)  // a bare number from 0 to 1, between two branches
+  | value                        // what an earlier run found the branch to be worth
 
 // Whether there's a branch directly over the phrase, and what the one directly under it leaves.
 pub data Neighbors { has_over: Bool, under: Kind? }
@@ -38,7 +39,8 @@ pub table Misfit        | message: Str {
   name_or_cost          | "this could be a name or the upper branch's cost: add a blank row"
 }
 
-// The value that an earlier run wrote is skipped, so that a redrawn tree can be read again.
+// The value that an earlier run wrote isn't a name or a figure, so that a redrawn tree can be read
+// again.
 fn is_result(phrase: Str) -> Bool {
   value = phrase.strip_prefix(value_prefix) else return false
   figures.parse(value.trim_suffix(best_suffix).trim_prefix("~")) is some(figure)
@@ -159,7 +161,7 @@ pub fn read(phrase: Str, neighbors: Neighbors) -> List<Note> {
     return [:left_out]
   }
 
-  if neighbors.under is not none and is_result(phrase) { return [] }
+  if neighbors.under is not none and is_result(phrase) { return [:value] }
 
   text = phrase.replace("p = ", "p=").replace("P = ", "P=").replace(" %", "%")
   if text.strip_suffix(filled_in_suffix.trim()) is some(number) {

@@ -33,7 +33,7 @@ test "a name is above its branch" {
 }
 
 test "a value that an earlier run worked out is skipped" {
-  expect read(each("worth ~-$3.33", "worth 5 (best)"), above_outcome) == []
+  expect read(each("worth ~-$3.33", "worth 5 (best)"), above_outcome) == [:value]
 }
 
 test "a figure that no run would have written there isn't skipped" {

@@ -19,6 +19,7 @@ type Attached {
   is_left_out: Bool = false,
   is_in_doubt: Bool = false,  // The probability is a bare number that could have been a cost.
   cost: (Figure, Span)? = none,
+  has_value: Bool = false,
 }
 
 // A phrase, with the branches that are directly over and under it.
@@ -106,6 +107,7 @@ fn attach(edit branches: [Attached], note: Note, position: Position) {
       if branch.name is not none { fail span.problem(second_name) }
       branch.name = (name, span)
     }
+    :value => branch.has_value = true
     :probability_or_cost(figure) => {
       if branch.is_in_doubt {
         fail span.problem(
@@ -220,6 +222,13 @@ fn assemble(fork: trace.Fork, attached: [Attached], edit currency: Text) -> sket
   }
 }
 
+fn has_value(fork: trace.Fork, attached: [Attached]) -> Bool {
+  fork.branches.any(
+    branch => attached[branch.id].has_value
+      or branch.to is :fork(next) and has_value(next, attached)
+  )
+}
+
 fn read_page(sheet: Page) -> List<sketch.Tree> {
   tracing = trace.follow_trees(sheet)
   attached = attach_phrases(sheet, tracing)
@@ -233,7 +242,7 @@ fn read_page(sheet: Page) -> List<sketch.Tree> {
 
     var currency = ""
     root = assemble(fork, attached, edit currency)
-    trees.push(sketch.Tree { root, currency })
+    trees.push(sketch.Tree { root, currency, is_redrawn: has_value(fork, attached) })
   }
 
   trees

@@ -63,6 +63,20 @@ test "figures line up with wide characters and tabs" {
 expect described("[ ]-- $1\n\n[ ]-- €2") == "$[:1] €[:2]"
 expect described("\n# nothing here\n") == ""
 
+test "a tree counts as redrawn if any of its own branches has a value" {
+  drawing = """
+        worth a try
+    [ ]------------ 1
+
+              worth 2 (best)
+    [ ]---[ ]--------------- 2
+
+    [ ]-- worth 3 -- 3
+    """
+
+  expect read_trees(drawing).map(tree => tree.is_redrawn) == [false, true, false]
+}
+
 test "nothing is dropped" {
   expect described("[ ]------ 9\n    1  2") == "2:8: the branch above this already has a cost"
   expect described("    1%  2%\n( )------- 9")

@@ -26,5 +26,8 @@ pub data Branch {
   to: Node,
 }
 
-// The currency is empty if no amount has a sign.
-pub data Tree { root: Fork, currency: Text }
+pub data Tree {
+  root: Fork,
+  currency: Text,    // This is empty if no amount has a sign.
+  is_redrawn: Bool,  // Some branch has a value that an earlier run wrote.
+}
