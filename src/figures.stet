@@ -160,3 +160,13 @@ pub fn exact_probability(value: Fraction) -> Text {
 
 // Writes a number of hundredths, with no unit.
 pub fn rounded_percent(value: Fraction) -> Text { rounded_amount(value.mul(whole(100)), "") }
+
+const printed_bytes = ascii_set("0123456789,./%")
+
+// Whether the text looks like a figure that one of the functions above wrote. It isn't worked out,
+// since a report may have a great many.
+pub fn is_as_printed(text: Str) -> Bool {
+  var rest = text.trim_prefix("~").trim_prefix("-")
+  for sign in currencies { rest = rest.trim_prefix(sign) }
+  rest.bytes.first() is some('0'..='9') and rest.bytes.all(byte => printed_bytes.has(byte))
+}
