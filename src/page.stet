@@ -32,6 +32,8 @@ fn Row.push(edit self, grapheme: Str, glyph: Char) {
 
 fn is_space(glyph: Char) -> Bool { glyph == '\t' or unicode.category(glyph) is :space_separator }
 
+fn is_control(glyph: Char) -> Bool { glyph != '\t' and glyph.is_unsafe_to_print() }
+
 // Whether this is some kind of space, or takes no room at all.
 fn is_blank(glyph: Char) -> Bool { is_space(glyph) or unicode.char_width(glyph) == 0 }
 
@@ -41,6 +43,31 @@ fn is_comment(line: Str) -> Bool {
   word != "" and word.bytes.all(byte => byte == '#')
 }
 
+// The text runs from the first # to the last character that isn't a space or a control character.
+pub data Comment { line: Int, text: Str }
+
+pub fn comments(text: Str) -> List<Comment> {
+  var found = List<Comment>()
+  for row_number, line in text.lines() {
+    if not is_comment(line) { continue }
+    (_, rest) = unicode.split_prefix_where(line, is_blank)
+    (kept, _) = unicode.split_suffix_where(rest, glyph => is_space(glyph) or is_control(glyph))
+    found.push(Comment { line: row_number + 1, text: kept })
+  }
+
+  found
+}
+
+// Returns the comment as a line of output, with a space for each control character.
+pub fn Comment.printed(self) -> Text {
+  var line = ""
+  for glyph in @text.chars {
+    line.push_char(if is_control(glyph) { ' ' } else { glyph })
+  }
+
+  line + "\n"
+}
+
 fn lay_out(line: Str, row_number: Int) -> Row {
   var row = Row {}
   if is_comment(line) { return row }
@@ -48,7 +75,7 @@ fn lay_out(line: Str, row_number: Int) -> Row {
     (glyph, _) = grapheme.bytes.decode_char(0) else panic("a grapheme has a character")
     if glyph == '\t' {
       for _ in 0..tab_width - row.glyphs.size % tab_width { row.push(" ", ' ') }
-    } else if glyph.is_unsafe_to_print() {
+    } else if is_control(glyph) {
       fail cell(row_number, row.glyphs.size).problem("there's a control character here")
     } else if grapheme.size > 1 and is_blank(glyph) and grapheme.char_list().all(is_blank) {
       for _ in 0..grapheme.char_list().sum(unicode.char_width) { row.push(" ", ' ') }

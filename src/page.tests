@@ -15,6 +15,33 @@ test "a comment is blank, but still counts as a line" {
 
 expect Page(each("#\u{a0}[ ]--", "\u{3000}#\u{3000}(")).width(0) == 0
 
+test "comments are found with their lines, from their first #" {
+  found = comments("\u{feff}# a\r\n#1 pick\n\n \t\u{7}\u{200b}## b  # c\n[ ]-- 1 # d\n#\u{7}e\n#")
+  expect found.map(comment => "{comment.line}:{comment.printed()}")
+    == ["1:# a\n", "4:## b  # c\n", "7:#\n"]
+}
+
+fn printed(line: Str) -> Text { comments(line)[0].printed() }
+
+test "a control character in a comment is a space, and spaces at its end are dropped" {
+  control = each("\u{0}", "\r", "\u{1b}", "\u{7f}", "\u{9b}", "\u{2028}", "\u{202e}")
+  expect printed("# a{control}{control}b {control}\t\u{a0}{control}") == "# a  b\n"
+  expect printed("# {control}") == "#\n"
+}
+
+test "everything else in a comment is kept" {
+  line = each("#\ta\t→  b", "#\u{a0}契\u{3000}約", "# 👩\u{200d}💻 ☺\u{fe0f}", "# e\u{301}")
+  expect printed(line) == "{line}\n"
+}
+
+test "whatever a comment holds, it's printed as one safe line that reads back" (words: Text) {
+  line = printed("# {words.replace("\n", " ")}")
+  expect printed(line) == line
+  expect line.trim_suffix("\n")
+    .char_list()
+    .all(glyph => glyph == '\t' or not glyph.is_unsafe_to_print())
+}
+
 test "a phrase ends at two spaces, or where it's told to" {
   page = Page("Bid low  30%")
   expect page.text(page.phrase(0, 0, _ => false)) == "Bid low"
