@@ -1,5 +1,5 @@
 // Says in words what each decision comes to, and where it would flip. Every line is a comment, so
-// that the whole output can be read again.
+// that the whole output can be read again, and wording.stet has to know its form.
 import unicode
 import ./figures
 import ./flips { Flip }
@@ -153,8 +153,8 @@ fn Report.add_decision(edit self, decision: Fork, title: Str) {
   if decision.branches.size > 1 { @add_flips(decision, best, runners_up) }
 }
 
-fn root_title(root: Fork) -> Text {
-  if root.name.is_empty() { "At the start" } else { root.name }
+pub fn root_title(name: Str) -> Text {
+  if name.is_empty() { "At the start" } else { name }
 }
 
 fn Report.title_after(self, branch: Branch, next: Fork) -> Text {
@@ -175,7 +175,7 @@ pub fn of(root: Fork, currency: Str, risk: Risk = :left_out) -> Text {
   notes = uncounted.notes(root)
   if not notes.is_empty() { report.lines.append([""] + notes) }
 
-  title = root_title(root)
+  title = root_title(root.name)
   match root.kind {
     :choice => report.add_decision(root, title)
     :chance => report.lines.append(["", "{title}: worth {report.amount(root.value)} on average."])

@@ -87,7 +87,7 @@ fn Report.add_risk(edit self, root: Fork, risk: Risk) {
     if named.is_for_option {
       @add_later_picks(root, named.prospect.plan)
     } else {
-      @add_picks(root, named.prospect.plan, root_title(root))
+      @add_picks(root, named.prospect.plan, root_title(root.name))
     }
 
     @add_results(named.prospect)

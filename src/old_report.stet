@@ -1,0 +1,112 @@
+// Tells the report that an earlier run left below a tree from the comments that a person wrote
+// there. The tree may have been edited since, so the report can't be compared with a new one. Where
+// there's doubt a line is kept, since a stale line can be seen and a lost one can't.
+import ./page { Comment }
+import ./report
+import ./sketch { Fork, Tree }
+import ./wording { Part }
+
+fn may_follow(part: Part, last: Part) -> Bool {
+  match part {
+    :first_verdict => false  // A report has just one, which is found beforehand.
+    :no_flips => last is :first_verdict | :later_verdict
+    :pick => last is :plan_title | :pick
+    :proportions | :risk_title | :summary_heading | :no_plan => last.stage < part.stage
+    :note | :later_verdict | :flip_heading | :flip | :summary | :plan_title | :result_heading
+      | :result => last.stage <= part.stage
+  }
+}
+
+// Prefers a verdict on this root by name. Failing that, the root may have been renamed.
+fn find_first_verdict(below: [Comment], root: Fork) -> Int? {
+  title = "# {report.root_title(root.name)}: "
+  below.find_where(
+    comment => comment.text.starts_with(title) and Part.first_verdict.matches(comment.text)
+  )
+    else below.find_where(
+      comment => Part.first_verdict.matches(comment.text)
+        and not wording.has_later_title(comment.text)
+        and wording.is_average(comment.text) == (root.kind is :chance)
+    )
+}
+
+type Sorting {
+  kept: List<Comment> = [],
+  last: Part? = none,             // the kind of the report's latest line
+  is_apart: Bool = true,          // No line of the report has come since the last blank line.
+  separator: Int? = none,         // where the latest lone # is in `kept`, if it's since that line
+  plans: Map<Text, Int> = Map(),  // how many plans of each name the summary has still to show
+}
+
+// Returns what this line is in the report, if it can come next there.
+fn Sorting.part_of(self, line: Str) -> Part? {
+  last = @last else :note
+  for part in Part.all {
+    if not may_follow(part, last) or not part.matches(line) { continue }
+    can_resume = part is :note or part.opens_paragraph and @separator is not none
+    if @is_apart and not can_resume { return none }
+    if part is :plan_title and @plans.get(try wording.plan_name(line)) is none | some(0) {
+      return none
+    }
+
+    return part
+  }
+
+  none
+}
+
+fn Sorting.leave_out(edit self, line: Str, part: Part) {
+  is_first_line = part is :first_verdict and @last is none
+  if part.opens_paragraph and not is_first_line and @separator is some(at) { _ = @kept.remove(at) }
+  if part is :summary | :plan_title {
+    name = wording.plan_name(line) else panic("both parts have a name")
+    @plans.get_or_insert(name, 0) += if part is :summary { 1 } else { -1 }
+  }
+
+  @last = part
+  @is_apart = false
+  @separator = none
+}
+
+fn Sorting.keep(edit self, comment: Comment) {
+  from comment
+
+  if comment.text == "#" { @separator = @kept.size }
+  @kept.push(comment)
+}
+
+// Takes the comments between a tree and the next one, and returns those that aren't its old report.
+pub fn removed_from(below: [Comment], tree: Tree, has_next_tree: Bool) -> List<Comment> {
+  if not tree.is_redrawn { return copy below }
+  verdict_at = find_first_verdict(below, tree.root)
+  var sorting = Sorting {}
+  for at, comment in below {
+    if at > 0 and comment.line > below[at - 1].line + 1 {
+      sorting.is_apart = true
+
+      // The next tree's comments are printed in the last run, so it stays whatever it says.
+      is_last_run = below[below.size - 1].line - comment.line == below.size - 1 - at
+      if has_next_tree and is_last_run and sorting.last is not none {
+        return sorting.kept + below[at..]
+      }
+    }
+
+    part: Part? = match verdict_at {
+      some(first) if at == first => :first_verdict
+      some(first) if at < first => if Part.note.matches(comment.text) { :note } else { none }
+      else => sorting.part_of(comment.text)
+    }
+
+    if part is some(found) {
+      sorting.leave_out(comment.text, found)
+    } else if sorting.is_apart
+        and sorting.last is not none | some(:note)
+        and Part.first_verdict.matches(comment.text) {
+      return sorting.kept + below[at..]  // Someone has saved a copy of a report.
+    } else {
+      sorting.keep(comment)
+    }
+  }
+
+  sorting.kept
+}

@@ -1,0 +1,106 @@
+import ./answer
+import ./fraction { whole }
+import ./reader
+
+const venue = """
+                               30%
+  [Venue]+-- Hotel ($4k) --( )+-- Full --[ ]+-- Bar -- 9
+         |                    |             +-- Dry -- 9
+         |                    +-- Empty -- -2
+         +-- Office --[ ]-- Lobby -- 1
+  """
+
+const demo = "(Demo)-- Signs -- $50k"
+
+// Returns the drawing and the report, which has every section.
+fn redrawn(sketch: Str) -> (Text, Text) {
+  output = answer.of(sketch, :ascii, :with_limit(whole(0))).output
+  (drawing, some(rest)) = output.cut_text("\n\n#") else panic("there's no report")
+  (drawing, "#{rest}")
+}
+
+fn kept(drawing: Str, below: Str, has_next_tree: Bool = false) -> Text {
+  found = removed_from(page.comments(below), reader.read_trees(drawing)[0], has_next_tree)
+  found.map(comment => comment.printed()).join("")
+}
+
+test "a report is left out, even if its tree has been edited" {
+  (drawing, written) = redrawn(each(venue, demo))
+  (before, after) =
+    each(("", ""), ("30%", "40%"), ("Venue", "Place"), ("Demo", "Talk"), ("Bar", "Pub"))
+  edited = if before == "" { drawing } else { drawing.replace(before, after) }
+  expect kept(edited, written, each(false, true)) == ""
+}
+
+test "a report is left out after a square is changed to a circle" {
+  (drawing, written) = redrawn("[Bid]-- Win -- 5")
+  expect kept(drawing.replace("[Bid]", "(Bid)"), written) == ""
+}
+
+test "a tree that was drawn by hand has no report" {
+  (_, written) = redrawn(venue)
+  expect kept(venue, written) == written
+}
+
+test "a comment is kept wherever it's put in a report" {
+  (drawing, written) = redrawn(venue)
+  lines = written.lines().map(line => "{line}\n")
+  mine = each(
+    "# Ask Finance.\n",
+    "#\n",
+    "#\n# Note: twice\n#\n# Note: twice\n",
+    "# Plan: call them\n",
+    "#   cost of Hotel  4,000  from the quote\n",
+    "# Last year: worth 90,000 on average.\n",
+  )
+
+  // Nothing shows which of two lone #s between paragraphs is the report's, so those are counted.
+  for at in 0..=lines.size {
+    below = lines[..at].join("") + mine + lines[at..].join("")
+    expect kept(drawing, below, has_next_tree: true).replace("#\n", "") == mine.replace("#\n", "")
+    expect kept(drawing, below).count("#\n") == mine.count("#\n")
+  }
+}
+
+test "a comment may take the place of a lone #, or stand apart between paragraphs" {
+  (drawing, written) = redrawn(venue)
+  mine = each("# Mine\n", "#\n\n# Mine\n\n", "\n# Mine\n\n#\n")
+  expect kept(drawing, written.replace("\n#\n", "\n{mine}"))
+    == "# Mine\n".repeat(written.count("\n#\n"))
+}
+
+test "what's left of a report is left out, when any one paragraph has been deleted" {
+  (drawing, written) = redrawn(venue)
+  var paragraphs = written.split_text("\n#\n")
+  gone = paragraphs.remove(each(0..paragraphs.size))
+
+  // Only the summary shows that a plan's title isn't a comment such as "# Plan: call them".
+  expected = if gone.contains("Chance of a loss") {
+    paragraphs.filter(paragraph => paragraph.starts_with("# Plan: ")).map(text => "#\n{text}\n")
+  } else {
+    []
+  }
+
+  expect kept(drawing, paragraphs.join("\n#\n")).replace("#\n", "")
+    == expected.join("").replace("#\n", "")
+}
+
+test "a line that's been reworded is kept, and the rest of its report isn't" {
+  (drawing, written) = redrawn(venue)
+  verdict = written.lines().first_where(line => line.starts_with("# Venue: ")) else panic("none")
+  expect kept(drawing, written.replace(verdict, "{verdict} Really?")) == "#\n{verdict} Really?\n"
+}
+
+test "a copy of a report, or of any line of it, is kept after a blank line" {
+  (drawing, written) = redrawn(venue)
+  (short, _) = written.cut_text(each("#\n# After Full", "#\n# Risk"))
+  expect kept(drawing, "{short}\n{written}") == written
+  for line in written.lines() { expect kept(drawing, "{short}\n{line}") == "{line}\n" }
+}
+
+test "the comments just above another tree are kept, even if the report could go on with them" {
+  (drawing, written) = redrawn(venue)
+  (short, _) = written.cut_text("#\n# Risk")
+  expect kept(drawing, "{short}\n{written[short.size..]}", has_next_tree: true)
+    == written[short.size..]
+}
