@@ -1,4 +1,5 @@
 // Turns the text of a drawing into everything that the command has to say about it.
+import ./comments
 import ./figures
 import ./reader
 import ./redraw { Style }
@@ -26,14 +27,19 @@ pub fn of(text: Str, style: Style, risk: Risk = :left_out) -> Answer {
     return Answer { output: "", problems: e.problems }
   }
 
+  written = comments.by_tree(text, trees)
   var sections = List<Text>(), problems = List<Problem>()
-  for tree in trees {
+  for at, tree in trees {
     root = rollback.work_back(tree.root) catch _ {
       for event in rollback.rejected_events(tree.root) {
         problems.push(Problem { place: event.place, message: rejection_message(event) })
       }
 
       continue
+    }
+
+    if not written[at].is_empty() {
+      sections.push(written[at].map(comment => comment.printed()).join(""))
     }
 
     sections.push(redraw.drawing(root, tree.currency, style))
