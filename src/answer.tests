@@ -407,3 +407,98 @@ test "any amount is printed exactly, or else marked and rounded to the nearest" 
   value = whole(top).div(fraction.of_integer(big.Nat.from_u64(bottom).to_integer())) else return
   expect_number(figures.rounded_amount(value, "$"), value, "$")
 }
+
+const rejected_tree = "( )+-- 1\n   +-- 2"
+
+// Half of these are lines of the tree's own report, which are the easiest to lose.
+fn any_comments(edit dice: random.Rng, drawing: Str) -> List<Text> {
+  plain: List<Text> = ["#", "## Again", "# cost $20k, or 30%", "# [ ]-- 9", "#\tworth 5 (best)"]
+  reported = of(drawing, :box, :shown).output.lines().filter(line => line.starts_with("#"))
+  var chosen = List<Text>()
+  for _ in 0..dice.below(5) {
+    if reported.is_empty() or dice.below(2) == 0 {
+      chosen.push(plain[dice.below(plain.size)])
+    } else {
+      chosen.push(reported[dice.below(reported.size)])
+    }
+  }
+
+  chosen
+}
+
+fn scattered(edit dice: random.Rng, lines: [Text]) -> Text {
+  var text = ""
+  for line in lines {
+    text += "{" ".repeat(dice.below(3))}{line}{"\t".repeat(dice.below(2))}\n"
+    text += "\n".repeat(dice.below(3))
+  }
+
+  text
+}
+
+test "each comment is printed once above its own tree, changes nothing else, and reads back" {
+  set_time_limit(120s)
+  seed = u32(each(0..400))
+  style: Style = if seed % 2 == 0 { :ascii } else { :box }
+  risks: List<Risk> = [:left_out, :shown, :with_limit(whole(1))]
+  risk = risks[seed % 3]
+  var dice = random.new(seed), input = "", expected = List<Text>(), rejections = 0
+  for later_trees in reverse 0..1 + dice.below(3) {
+    is_rejected = dice.below(5) == 0
+    tree_seed = u32(dice.below(1000))
+    drawing = if is_rejected {
+      rejected_tree
+    } else {
+      by_hand.drawing(any_tree(tree_seed, is_deep: false), seed)
+    }
+
+    above = any_comments(edit dice, drawing)
+    below = if later_trees == 0 { any_comments(edit dice, drawing) } else { [] }
+    input += "{scattered(edit dice, above)}{drawing}\n\n{scattered(edit dice, below)}"
+    if is_rejected {
+      rejections += 1
+      continue
+    }
+
+    mine = above + below
+    opening = if mine.is_empty() { "" } else { "{mine.join("\n")}\n\n" }
+    expected.push(opening + of(drawing, style, risk).output)
+  }
+
+  found = of(input, style, risk)
+  expect found.output == expected.join("\n") and found.problems.size == rejections
+  for next_risk in risks {
+    expect of(found.output, style, next_risk).output == of(input, style, next_risk).output
+  }
+}
+
+const report_words: List<Text> = [
+  "Plan",
+  "Plan: A",
+  "Note",
+  "After A",
+  "A, after B",
+  "A: choose B.",
+  "Within 0",
+  "Best plan",
+  "worth 5 on average.",
+  "A: worth 5 on average.",
+  "A. That's 1 more than B",
+  "A are tied, at 1.",
+  "cost of A",
+  "Estimate",
+  "Result",
+  "up A",
+  "# A",
+  "A\u{d4e}  B",
+  "A \u{903} B",
+  "A $5, 10% off",
+]
+
+test "an old report is left out even if its names are like a report's own words" {
+  set_time_limit(120s)
+  (outer, inner) = (each(report_words), each(report_words))
+  gap = " ".repeat(page.text_width(outer) + 2)
+  drawing = "[{outer}]+-- {inner} --[{inner}]-- {outer} -- 1\n{gap}+-- Other -- 0\n"
+  expect_same_again("{drawing}\n# Mine\n{drawing}")
+}
