@@ -19,6 +19,20 @@ cmp out again
 test "$(grep -c '^# Plan: ' out)" = 50001
 grep -qxF '#   At the start: choose Plan 999 (tied).' out
 
+# That report is left out when it's read back, but not a comment after any of its lines.
+awk '{ print } /^# / { print "# Mine " ++count }' out > annotated
+{ grep '^# Mine ' annotated; echo; cat out; } > expected
+"$PROGRAM" --max-loss 0 annotated > again
+cmp expected again
+
+# Each of 20,000 trees keeps its own comment, through a second run too.
+awk 'BEGIN { for (i = 0; i < 20000; i++) printf "# Tree %d\n(T%d)-- %d\n", i, i, i }' > many
+"$PROGRAM" many > out
+grep -oE '^(# Tree [0-9]+|\(T[0-9]+\))' many > expected
+grep -oE '^(# Tree [0-9]+|\(T[0-9]+\))' out | cmp expected -
+"$PROGRAM" out > again
+cmp out again
+
 # One circle with 50,000 outcomes, which have 1,000 results between them.
 awk 'BEGIN {
   for (i = 0; i < 50000; i++)
