@@ -23,11 +23,33 @@ fn without_old_reports(all: [Comment], trees: [Tree], root_lines: [Int]) -> List
 }
 
 // A comment belongs to the next tree below it, or else to the last.
+spec fn belongs(line: Int, tree: Int, root_lines: [Int]) -> Bool {
+  0 <= tree < root_lines.size
+    and (every earlier in 0..tree { root_lines[earlier] < line })
+    and (line <= root_lines[tree] or tree == root_lines.size - 1)
+}
+
 fn owner(line: Int, root_lines: [Int]) -> Int {
+  claim if root_lines.is_sorted() {
+    every tree in 0..root_lines.size { (result == tree) == belongs(line, tree, root_lines) }
+  }
+
   min(trees_above(line, root_lines), root_lines.size - 1)
 }
 
 fn share_out(comments: [Comment], root_lines: [Int]) -> List<List<Comment>> {
+  claim result.size == root_lines.size
+
+  // Each tree gets just its own comments, in their order.
+  claim if root_lines.is_sorted() {
+    every tree in 0..root_lines.size {
+      result[tree] == comments.filter(comment => belongs(comment.line, tree, root_lines))
+    }
+  }
+
+  // None is lost or given out twice.
+  claim if root_lines.size > 0 { result.sum(share => share.size) == comments.size }
+
   var shares = List.filled(root_lines.size, List<Comment>())
   if root_lines.is_empty() { return shares }
   for comment in comments { shares[owner(comment.line, root_lines)].push(comment) }
