@@ -4,8 +4,9 @@
 - Should a report be marked as the program's? Its lines are comments, and copying them would break
   rule 9, so an old report isn't counted among my comments. Nothing marks it, so it's known by its
   place and its wording (see the last rules below). A comment of mine that's below a redrawn tree, and
-  is worded just as a report would be at that point, is taken for part of it and isn't copied. A mark
-  would settle that, but would change the reports.
+  is worded just as a report would be at that point, is taken for part of it and isn't copied. So is
+  `# Last year: worth $90,000 on average.` below a redrawn circle whose report I've deleted, since the
+  root may have been renamed. A mark would settle that, but would change the reports.
 
 ## Rules that must always hold
 1. The probabilities that leave a chance event add up to exactly one, or the event is rejected. A
@@ -100,6 +101,8 @@
   the options have changed.
 - A line is part of an old report if it has a report's wording, with any names and figures, and comes
   in a report's order. Any other line is mine, even in the middle of a report, and so is one that I've
-  reworded. Each paragraph after the first takes one `#` with it.
+  reworded. Each paragraph after the first takes one `#` with it. `Plan: …` is only the report's if
+  that plan has a row in its summary.
 - After a blank line, an old report only goes on with a new paragraph that still has its `#`. It never
-  goes on into the last run of comments above another tree, since that's where mine are printed.
+  goes on into the last run of comments above another tree, since that's where mine are printed, nor
+  past the first verdict of a second report.

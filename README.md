@@ -73,6 +73,22 @@ column. It's 2 for a wrong option or unreadable input, and 3 if output was lost.
 Leave two spaces between figures. A file may hold several trees, one below another. A path may have up
 to 5,000 squares and circles, and a longer one is reported as a mistake. NOTES.md has the finer points.
 
+## Comments
+
+Your comments are copied to the output. **A comment belongs to the next tree below it. If there's none
+below it, it belongs to the last tree.** A tree's comments go above its drawing, in the order that you
+wrote them, with one blank line after the last. Blank lines between them aren't kept.
+
+Each is copied word for word, even with `--ascii`, from its first `#` and less any spaces or tabs at its
+end. A control character other than a tab becomes a space. A figure in a comment isn't counted, and gets
+no note. A rejected tree's comments are left out with it, and a mistake that stops the whole file prints
+none.
+
+The report below a redrawn tree is made of comments too, but it isn't copied: each run writes a new one.
+It's known by its wording, so comments that you add before it, inside it or after it are kept, and so is
+a line of it that you've reworded. To save a line of a report as it is, move it to just above its tree, with
+a blank line before it.
+
 ## Figures in names
 
 A figure that's part of a name isn't counted, since `Bid $500` and `Discount 10%` are good names. The
@@ -167,6 +183,8 @@ These are proved for every tree:
   is worth what that option is in the drawing, and `Best plan` what the root is.
 - The plan within a limit can't reach a tip that loses more than the limit, and lists no such result.
   No plan that keeps the limit is worth more, and none is found only when there's none.
+- Given the comments to keep, and the trees' lines from the top down, each comment is handed to just one
+  tree: the next below it, or else the last. Each tree's are in the order that they came in.
 
 These are only tested:
 - Reading the drawing, and giving each figure to its own branch. Generated trees are drawn as if by
@@ -184,6 +202,9 @@ These are only tested:
   limit, and for Worst, Best and the chance of a loss. On generated trees, the whole risk section is
   compared with a slow model that lists every plan, and the branches are shuffled.
 - Reading the amount after `--max-loss`, and that neither option changes the rest of the output.
+- Finding the comments, telling them from an old report, printing them above their tree, and that they
+  change nothing else. Generated files have comments around their trees, with lines of reports among
+  them, and the output is run again. Comments are also put at every line of a report.
 - The limit of 5,000 squares and circles on a path, and the exit codes.
 
 The models check the values, the flip points and the plans as well, with up to nine forks on a path.
