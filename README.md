@@ -172,24 +172,23 @@ These are proved for every tree:
   of its branches, and a square is worth its best option. None of this is rounded.
 - An option counts as best exactly when no other option is worth more, so equal ones both do, in any
   order.
-- Every fraction is in lowest terms, so two that are equal in value are never told apart.
-- Give any one payoff, probability or drawn cost any new value that it can have, with an event's other
-  probabilities keeping their proportions. The set of best options changes exactly when that value
-  reaches a flip point that was found for it (or, to break a tie, passes it). The options that the flip
-  favors are then best. So an estimate with no flip point can't change the choice, though a cost that
-  you didn't draw still could. This supposes that no two branches were given the same id, which is only
-  tested.
+- Two amounts that are equal count as equal, however they were reached.
+- Move one payoff, probability or drawn cost, and a square's best options change exactly when it reaches
+  a flip point (or passes it, to break a tie). The options that the flip favors are then best. So an
+  estimate with no flip point can't change that choice on its own, though a cost that you didn't draw
+  still could. When a probability moves, the others of its event keep their proportions.
 - A plan's chances add up to exactly one, and its results average exactly to its worth. An option's plan
   is worth what that option is in the drawing, and `Best plan` what the root is.
 - The plan within a limit can't reach a tip that loses more than the limit, and lists no such result.
   No plan that keeps the limit is worth more, and none is found only when there's none.
-- Given the comments to keep, and the trees' lines from the top down, each comment is handed to just one
-  tree: the next below it, or else the last. Each tree's are in the order that they came in.
+- Each comment that's kept goes to just one tree: the next below it, or else the last. A tree's comments
+  stay in your order. It isn't proved that all of your comments are kept.
 
 These are only tested:
 - Reading the drawing, and giving each figure to its own branch. Generated trees are drawn as if by
   hand, with sloping lines, cramped rows and bare figures, and have to read back exactly. There are
-  also sketches, and damaged copies of one.
+  also sketches, and damaged copies of one. The proofs rely on this step to list the trees from the top
+  down, and never to take two branches for the same one.
 - Reporting text that could be misread, such as a probability or a labeled cost in a name, and saying
   where it is. That goes for naming each rejected event too.
 - The notes on figures in names. Many spellings are tried wherever a name can go. On generated trees,
