@@ -356,3 +356,34 @@ test "any figure to the left of a root is reported, and any words there are its 
   found = sample_trees("{title}{tree}{" ".repeat(title.size + 3)}+-- 2")
   expect (found is not none) == is_name
 }
+
+// Each * is some words in a name, with what may be around them.
+const surroundings: List<Text> = [
+  "*", "Flood *", "* flood", "A *-year flood", "Flood (*)", "Flood [*]", "Flood, *.", "Flood ~*?",
+  "Flood \"*\"", "Flood */year",
+]
+
+const long_line = "-".repeat(70)
+
+// The name might hold a probability, so it's refused until one, or a ?, is written beside it.
+fn expect_in_doubt(name: Str) {
+  doubt = "this could be a name or a probability: put the probability, or a ?, above the line"
+  expect with_sibling(name, long_line) == "4:7: {doubt}"
+  expect with_sibling("", " {name}  --") == "5:8: {doubt}"
+  expect with_sibling("", "-({name})--") == "5:8: {doubt}"
+  expect with_sibling("?  {name}", long_line) == "(Win@30%:1 {name}:0)"
+  expect with_sibling("{name}  {each("70%", "0.7")}", long_line) == "(Win@30%:1 {name}@70%:0)"
+  expect with_sibling("70% {name}", long_line) == "(Win@30%:1 {name}@70%:0)"
+}
+
+test "a number of percent in words is part of a name, whatever the number, and is never overruled" {
+  set_time_limit(120s)
+  number = each("5", "0.5", ".25", "1.0", "0.0", "1/4", "12 1/2", "p=0.5", "(0.5)")
+  sign = each("percent", "PERCENT", "per cent", "Per Cent", "per-cent", "pct", "Pct", "％")
+  expect_in_doubt("No " + each(surroundings).replace("*", "{number} {sign}"))
+}
+
+test "a word that only starts like percent leaves the number before it a probability" {
+  words = each("per century", "per year", "Percentile", "pctl", "per")
+  expect with_sibling("Flood 0.7 {words}", long_line) == "(Win@30%:1 Flood {words}@70%:0)"
+}
