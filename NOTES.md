@@ -50,6 +50,9 @@
 - A percentage, a fraction or a decimal up to 1 among the words above a circle's branch is its
   probability. On the line it's part of the name, as in `-- Down 5% --`. It's reported if the words
   beside it suggest money, as in `cost 5%`, `0.5 M` or `0.5 €`.
+- A number that's followed by `percent`, `per cent`, `per-cent`, `pct` or `％`, in any case, is part of
+  the name, and the name might hold a probability. A longer word doesn't count, so `0.5 percentage
+  points` and `0.5 per century` are 50%.
 - A probability isn't filled in if the branch's name, or that of the shape it leads to, might hold one,
   as in `-- Lose 50% --`, `Lose ½` or `1 in 2`. That's reported, and stops the whole file, unless
   there's a `?` above the line.

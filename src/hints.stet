@@ -36,9 +36,10 @@ pub fn at_probability(name: Str) -> Bool {
 // As in "1 in 3", "1 / 3", "30 pct" or "odds 2:1".
 fn has_spelled_out_share(words: [Text]) -> Bool {
   for at in 0..words.size {
+    following = words[at + 1..].first_items(2).join(" ")
     is_share = match words[at..] {
       [top, "in" | "/", bottom, ..] if is_part_of_one("{top}/{bottom}") => true
-      [number, "pct", ..] => has_digit(number)
+      [number, ..] if has_digit(number) and starts_with_percent(following) => true
       [label, number, ..] if probability_labels.has(label) => has_digit(number.first_bytes(1))
       [word, ..] => word.ends_with("pct") and has_digit(word)
       [] => false
@@ -48,6 +49,19 @@ fn has_spelled_out_share(words: [Text]) -> Bool {
   }
 
   false
+}
+
+fn starts_with_percent(text: Str) -> Bool {
+  match bare_words(text.lower_ascii()) {
+    ["percent" | "pct", ..] | ["per", "cent", ..] => true
+    [word, ..] => word.starts_with("%")
+    [] => false
+  }
+}
+
+// Whether the words after this number make it hundredths, as in "0.5 percent".
+pub fn is_marked_as_percent(words: [Str], at: Size) -> Bool {
+  not words[at].has('%') and starts_with_percent(words[at + 1..].first_items(2).join(" "))
 }
 
 // Whether a name calls something a cost, and says how much. "Low cost 30%" doesn't.
@@ -119,9 +133,8 @@ fn is_in_word(before: Char, glyph: Char, after: Char) -> Bool {
   }
 }
 
-// Returns the words of a name that mix digits with something else, without the brackets and
-// punctuation around them. A decimal comma, as in 1,5M, becomes a point.
-fn number_words(name: Str) -> List<Text> {
+// Returns the words of a name, without the brackets and punctuation around them.
+fn bare_words(name: Str) -> List<Text> {
   glyphs = " {with_ascii_numbers(name)} ".char_list()
   var text = ""
   for at in 1..glyphs.size - 1 {
@@ -130,9 +143,15 @@ fn number_words(name: Str) -> List<Text> {
     )
   }
 
-  text.words()
+  text.words().map(word => Text(word))
+}
+
+// Returns the words of a name that mix digits with something else. A decimal comma, as in 1,5M,
+// becomes a point.
+fn number_words(name: Str) -> List<Text> {
+  bare_words(name)
     .filter(word => 0 < word.bytes.count(byte => byte.is_digit()) < word.size)
-    .map(word => if figures.parse(word) is none { word.replace(",", ".") } else { Text(word) })
+    .map(word => if figures.parse(word) is none { word.replace(",", ".") } else { word })
 }
 
 // Whether a name has a currency sign and a digit anywhere, or a word such as 20k.

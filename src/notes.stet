@@ -137,7 +137,9 @@ fn place_words(words: [Str], neighbors: Neighbors) -> List<Note> {
   under = neighbors.under else fail Misfit.not_a_cost
   var notes = List<Note>(), name_words = List<Str>()
   for at, word in words {
-    if under is :chance and probability_among_words(word) is some(value) {
+    if under is :chance
+        and probability_among_words(word) is some(value)
+        and not hints.is_marked_as_percent(words, at) {
       if hints.is_marked_as_money(words, at) { fail Misfit.amount_or_probability }
       notes.push(:probability(value))
     } else {
