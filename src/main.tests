@@ -1343,3 +1343,51 @@ const rates_answer = """
   # At the start: worth 9 on average.
 
   """
+
+test "a name with the word cost and a digit gets a note, unless its branch has a cost"
+    with scenarios {
+  expect_answer("--ascii", costs_in_names, costs_in_names_answer)
+}
+
+const costs_in_names = """
+                     +-- Pursue (cost: USD 20,000) -- 50,000
+                     |
+                     +-- Lease, 9,000 Costs --------- 45,000
+                     |
+  [Cost review 2027]-+-- Build, cost of 8,000 ------- 48,000
+                     |   8,000
+                     |
+                     +-- Costa Rica 2 --------------- 30,000
+                     |
+                     +-- Low cost ------------------- 20,000
+  """
+
+const costs_in_names_answer = """
+                         worth 50,000 (best)
+                     +== Pursue (cost: USD 20,000) === 50,000
+                     |
+                     |   worth 45,000
+                     +-- Lease, 9,000 Costs ---------- 45,000
+                     |
+                     |   worth 40,000
+  [Cost review 2027]-+-- Build, cost of 8,000 -------- 48,000
+                     |   cost 8,000
+                     |   worth 30,000
+                     +-- Costa Rica 2 ---------------- 30,000
+                     |
+                     |   worth 20,000
+                     +-- Low cost -------------------- 20,000
+
+  # Note: the amount in "Pursue (cost: USD 20,000)" is only part of a name. A cost goes below its branch.
+  # Note: the amount in "Lease, 9,000 Costs" is only part of a name. A cost goes below its branch.
+  #
+  # Cost review 2027: choose Pursue (cost: USD 20,000), worth 50,000. That's 5,000 more than Lease, 9,000 Costs.
+  #
+  #   Estimate                                Now  Flips at  Move        In favor of
+  #   payoff of Pursue (cost: USD 20,000)  50,000    45,000  down 5,000  Lease, 9,000 Costs
+  #   payoff of Lease, 9,000 Costs         45,000    50,000  up 5,000    Lease, 9,000 Costs
+  #   payoff of Build, cost of 8,000       48,000    58,000  up 10,000   Build, cost of 8,000
+  #   payoff of Costa Rica 2               30,000    50,000  up 20,000   Costa Rica 2
+  #   payoff of Low cost                   20,000    50,000  up 30,000   Low cost
+
+  """
