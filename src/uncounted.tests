@@ -215,3 +215,38 @@ test "a report opens with each note that its tree calls for, in order, and nothi
   expect without_figures("{drawing}\n\n{report[opening.size..]}")
     == output_of(without_figures(input))
 }
+
+const cost_words: List<Text> = ["cost", "costs", "COST", "Costs"]
+const figure_words: List<Text> = ["20,000", "7", "2.5", "Q3", "1.5bn", "２０", "٥"]
+const other_words: List<Text> = ["of", "is", "USD", "about", "Costa", "accost", "costly", "Costco"]
+const word_gaps: List<Text> = [" ", " ", ", ", ": ", "-", "/", "_", "; ", " ~", "…", " “"]
+
+// Makes a name of words in any order, and says whether it has both the word cost and a digit.
+fn any_wording(seed: u32) -> (Text, Bool) {
+  var dice = random.new(seed), name = "Go", has_cost = false, has_digit = false
+  for _ in 0..=dice.below(4) {
+    pool = [cost_words, figure_words, other_words][dice.below(3)]
+    word = pool[dice.below(pool.size)]
+    name += word_gaps[dice.below(word_gaps.size)]
+    name += if dice.below(4) == 0 { "({word})" } else { word }
+    has_cost = has_cost or cost_words.has(word)
+    has_digit = has_digit or figure_words.has(word)
+  }
+
+  (name, has_cost and has_digit)
+}
+
+test "a name with the word cost and a digit is refused or noted, in any order and with any words" {
+  set_time_limit(120s)
+  (name, names_a_cost) = any_wording(u32(each(0..400)))
+  drawing = each(name_places).replace("*", name)
+  expect noted("{drawing}\n    0") == []
+
+  problems = answer.of(drawing, :box).problems
+  if problems.is_empty() {
+    expect noted(drawing) == if names_a_cost { [amount_line(name)] } else { [] }
+    expect noted("[{name}]-- 1") == []
+  } else {
+    expect names_a_cost and problems[0].message.starts_with("this could be a name or a cost")
+  }
+}
