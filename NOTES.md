@@ -56,16 +56,18 @@
 - A probability isn't filled in if the branch's name, or that of the shape it leads to, might hold one,
   as in `-- Lose 50% --`, `Lose ½` or `1 in 2`. That's reported, and stops the whole file, unless
   there's a `?` above the line.
-- If one of those names has the word `cost` and says how much, as in `-- Bid, cost $20k --`, the branch
-  needs a cost below its line, even if that's 0. Otherwise it's reported, as such a name on a root
-  always is.
+- If one of those names has the word `cost` with a number straight after it, or with an amount such as
+  `$20k` as a word of its own, the branch needs a cost below its line, even if that's 0. Otherwise it's
+  reported, as such a name on a root always is. Any other name with `cost` and a digit, such as
+  `Bid, cost of 20,000`, only gets the note on an amount.
 - A tree's notes quote each name as it's redrawn, and go from the top branch down: a branch's amount,
   its probability, its shape's amount, all that's to its right, and then the next branch. A note that
   would repeat an earlier one of that tree is left out. A line with `#` alone follows the last.
 - For a note, any currency's sign counts, and so do the digits of any script and a decimal comma, as in
   `1,5M`. Punctuation ends a word even with no space, as in `Bid(20k)`, `20k/year` or `F-35B`, unless
   it's part of a number. So `Win-30%` gets a note, as `Win 30 %` and `Win ½` do, but `Price -10%` is
-  below 0 and gets none.
+  below 0 and gets none. Anything but a letter ends the word `cost`, so `Low-cost 2` gets a note and
+  `Costa Rica 2` doesn't.
 - Words between two branches go to the lower one, if it has no name. So `cost TBD` names it, and
   `fee 5%` gives an outcome its probability too. If they hold any other number they're refused, since
   it could be the upper one's cost.

@@ -95,14 +95,15 @@ A figure that's part of a name isn't counted, since `Bid $500` and `Discount 10%
 tree is worked out as it's drawn, and its report opens with notes on what wasn't counted. Notes don't
 change the exit code, and a rejected tree gets none.
 
-**An amount.** A name holds one if it has both a currency sign and a digit anywhere in it, or a word
-that's a number with `k`, `M` or `B`, such as `20k` or `(1.5M)`. Brackets, a sign or punctuation around
-the word make no difference. If a branch has no cost, an amount in its name, or in that of the shape it
-leads to, gives:
+**An amount.** A name holds one if it has a digit anywhere in it, and either a currency sign or the word
+`cost` or `costs`, in any case. So does one with a word that's a number with `k`, `M` or `B`, such as
+`20k` or `(1.5M)`. Brackets, a sign or punctuation around the word make no difference. If a branch has
+no cost, an amount in its name, or in that of the shape it leads to, gives:
 
     # Note: the amount in "Pursue ($20k)" is only part of a name. A cost goes below its branch.
 
-Any cost below the line, even 0, stops that note. A root's name gets none.
+Any cost below the line, even 0, stops that note. A root's name gets none. A name that plainly gives a
+cost, as `Bid, cost $20k` does, is refused rather than noted.
 
 **A probability.** If the name of a square's branch has a word that's a percentage, a fraction or a
 decimal, from 0 to 1, the square may have been meant as a circle. Brackets or punctuation around the

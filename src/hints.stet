@@ -154,9 +154,13 @@ fn number_words(name: Str) -> List<Text> {
     .map(word => if figures.parse(word) is none { word.replace(",", ".") } else { word })
 }
 
-// Whether a name has a currency sign and a digit anywhere, or a word such as 20k.
+fn has_cost_label(name: Str) -> Bool {
+  unicode.split_where(name.lower_ascii(), glyph => not unicode.is_letter(glyph)).any(is_cost_label)
+}
+
+// Whether a name has a word such as 20k, or a digit and either a currency sign or the word "cost".
 pub fn holds_amount(name: Str) -> Bool {
-  if name.char_list().any(is_currency_sign) { return has_digit(name) }
+  if name.char_list().any(is_currency_sign) or has_cost_label(name) { return has_digit(name) }
   number_words(name).any(word => figures.parse(word)?.form == :amount)
 }
 

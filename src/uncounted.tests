@@ -30,7 +30,7 @@ const name_places: List<Text> = [
   "[ ]-- *  -- 1",
   "   ?\n( )-- *  -- 1",
   "    *\n[ ]------ 1",
-  "    *  100%\n( )------------------------------ 1",
+  "    *  100%\n( ){"-".repeat(70)} 1",
   "[ ]------[*]-- 1",
   "   ?\n( )------(*)-- 1",
 ]
@@ -231,6 +231,11 @@ fn any_wording(seed: u32) -> (Text, Bool) {
     name += if dice.below(4) == 0 { "({word})" } else { word }
     has_cost = has_cost or cost_words.has(word)
     has_digit = has_digit or figure_words.has(word)
+  }
+
+  // A stroke that touches a bracket is a line to or from a circle, so it can't be in a name.
+  for stroke in ["-", "_"] {
+    name = name.replace("{stroke}(", " (").replace("){stroke}", ") ")
   }
 
   (name, has_cost and has_digit)
