@@ -1391,3 +1391,11 @@ const costs_in_names_answer = """
   #   payoff of Low cost                   20,000    50,000  up 30,000   Low cost
 
   """
+
+test "odds in a name are refused, and not overruled by filling in" with scenarios {
+  with_tool(() => {
+    name = each("Flood 1-in-100", "A one-in-100-year flood")
+    input = "        90%\n( )-+-- Dry -- $0\n    +-- {name} -- -$500k\n"
+    expect run_command("--ascii", input) == refusal(1, "line 3, column 9: {name_or_probability}")
+  })
+}
