@@ -387,3 +387,80 @@ test "a word that only starts like percent leaves the number before it a probabi
   words = each("per century", "per year", "Percentile", "pctl", "per")
   expect with_sibling("Flood 0.7 {words}", long_line) == "(Win@30%:1 Flood {words}@70%:0)"
 }
+
+// A and B are the numbers.
+const odds_forms: List<Text> = [
+  "A in B",
+  "A-in-B",
+  "A IN-B",
+  "A\u{2011}in\u{2011}B",
+  "A chance in B",
+  "A Chances in B",
+  "A-chance-in-B",
+  "A out of B",
+  "A-out-of-B",
+  "A chances out of B",
+  "A / B",
+  "A:B",
+]
+
+// Each has its value in tenths.
+const odds_numbers: List<(Text, Int)> = [
+  ("0", 0),
+  ("1/5", 2),
+  ("0.5", 5),
+  (".8", 8),
+  ("1", 10),
+  ("1.0", 10),
+  ("2.5", 25),
+  ("3", 30),
+  ("10", 100),
+  ("100", 1000),
+  ("1,000", 10_000),
+  ("２５０", 2500),
+]
+
+fn odds_name(form: Str, top: Str, bottom: Str, around: Str) -> Text {
+  "No " + around.replace("*", form.replace("A", top).replace("B", bottom))
+}
+
+fn expect_plain(name: Str) {
+  expect with_sibling(name, long_line) == "(Win@30%:1 {name}:0)"
+  expect with_sibling("", " {name}  --") == "(Win@30%:1 {name}:0)"
+}
+
+test "odds are never overruled or misread, if their numbers make a fraction from 0 to 1" {
+  set_time_limit(120s)
+  ((top, above), (bottom, below)) = (each(odds_numbers), each(odds_numbers))
+  at = each(0..odds_forms.size)
+  name = odds_name(odds_forms[at], top, bottom, surroundings[(at + above) % surroundings.size])
+  if 0 < below and above <= below {
+    expect_in_doubt(name)
+  } else if above > 10 and below > 10 and not odds_forms[at].has('/') {
+    expect_plain(name)
+  }
+}
+
+test "odds are noticed whatever is around them, and may start with the word one" {
+  set_time_limit(120s)
+  (form, around) = (each(odds_forms), each(surroundings))
+  top = if form.has(':') { "1" } else { each("1", "p=1", "one", "One") }
+  expect_in_doubt(odds_name(form, top, each("100", "10k"), around))
+}
+
+test "other numbers in a name aren't odds" {
+  expect_plain(
+    each(
+      "Phase 1: 100 units",
+      "Launch Q1-in-2027",
+      "Pay $1 in 100",
+      "Pay 2k in 2027",
+      "Someone in 100",
+      "Flood one in ten",
+      "Flood 1 in 0",
+      "P-51 sells",
+      "Last-chance-5",
+    )
+  )
+  expect with_sibling("Lose 70% in 2027", long_line) == "(Win@30%:1 Lose in 2027@70%:0)"
+}
