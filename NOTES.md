@@ -56,6 +56,10 @@
 - A probability isn't filled in if the branch's name, or that of the shape it leads to, might hold one,
   as in `-- Lose 50% --`, `Lose ½` or `1 in 2`. That's reported, and stops the whole file, unless
   there's a `?` above the line.
+- Odds are two numbers that make a fraction from 0 to 1, as in `1 in 100`, `3 chances in 10`,
+  `2 out of 3`, `1 / 3`, `1:100` or `one in 100`. A hyphen counts as a space, and other punctuation ends
+  a word. Both numbers are part of the name, even above the line. So `Win 0.3 in 2027` and `Call at
+  10:30` are odds too, but `Win 30% in 2027`, `Phase 1: 100 units` and `1:100yr` aren't.
 - If one of those names has the word `cost` with a number straight after it, or with an amount such as
   `$20k` as a word of its own, the branch needs a cost below its line, even if that's 0. Otherwise it's
   reported, as such a name on a root always is. Any other name with `cost` and a digit, such as

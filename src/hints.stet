@@ -1,7 +1,8 @@
 // Spots what could have been meant as a figure among words, so that it's reported and not misread.
 // Nothing here ever gives a figure its value.
 import unicode
-import ./figures
+import ./figures { Figure }
+import ./fraction { whole }
 import ./notes
 
 // Respells numbers such as ５０％ and ½ in ASCII. That's only for finding them, and not for
@@ -26,19 +27,19 @@ const probability_labels: List<Text> = ["p", "prob", "probability", "chance", "o
 pub fn at_probability(name: Str) -> Bool {
   text = with_ascii_numbers(name).lower_ascii().replace(" =", "=")
   if ["%", "percent", "per cent"].any(sign => text.contains(sign)) { return true }
-  has_spelled_out_share(text.replace(" out of ", " in ").words().map(plain_word))
+  not words_in_odds(text.words().list()).is_empty()
+    or has_spelled_out_share(text.words().map(plain_word))
     or text.words().any(word => {
       if notes.parse_word(word)?.form == :amount { return false }
       word.trim_prefix("(").starts_with("p=") or numbers_in(word).any(is_part_of_one)
     })
 }
 
-// As in "1 in 3", "1 / 3", "30 pct" or "odds 2:1".
+// As in "30 pct" or "odds 2:1".
 fn has_spelled_out_share(words: [Text]) -> Bool {
   for at in 0..words.size {
     following = words[at + 1..].first_items(2).join(" ")
     is_share = match words[at..] {
-      [top, "in" | "/", bottom, ..] if is_part_of_one("{top}/{bottom}") => true
       [number, ..] if has_digit(number) and starts_with_percent(following) => true
       [label, number, ..] if probability_labels.has(label) => has_digit(number.first_bytes(1))
       [word, ..] => word.ends_with("pct") and has_digit(word)
@@ -62,6 +63,53 @@ fn starts_with_percent(text: Str) -> Bool {
 // Whether the words after this number make it hundredths, as in "0.5 percent".
 pub fn is_marked_as_percent(words: [Str], at: Size) -> Bool {
   not words[at].has('%') and starts_with_percent(words[at + 1..].first_items(2).join(" "))
+}
+
+// Splits a word at its hyphens and punctuation. The sign in 1:100 or 1 / 100 becomes "in".
+fn odds_pieces(word: Str) -> List<Text> {
+  if word is "/" | ":" { return ["in"] }
+  var text = ""
+  for side in with_ascii_numbers(word).lower_ascii().replace("-", " ").split(':') {
+    is_ratio = has_digit(text.last_bytes(1)) and has_digit(side.trim_prefix(".").first_bytes(1))
+    text += if is_ratio { " in {side}" } else { " {side}" }
+  }
+
+  bare_words(text)
+}
+
+fn odds_number(piece: Str) -> Figure? {
+  if piece.has('%') { return none }
+  figure = try (figures.parse(piece) else figures.parse(piece.replace(",", ".")))
+  if figure.currency is none { figure } else { none }
+}
+
+// If these pieces start with odds from 0 to 1, returns where their second number is.
+fn odds_end(pieces: [Text]) -> Int? {
+  link = if pieces.get(1) is some("chance" | "chances") { 2 } else { 1 }
+  end = match pieces.get(link) {
+    some("in") => link + 1
+    some("out") if pieces.get(link + 1) == "of" => link + 2
+    else => return none
+  }
+
+  top = try odds_number(if pieces[0] == "one" { "1" } else { pieces[0] })
+  share = try top.value.div((try odds_number(try pieces.get(end))).value)
+  if top.form is :amount or whole(1).is_below(share) { none } else { end }
+}
+
+// Returns the positions of the words that have a number of some odds, such as "3 chances in 10".
+pub fn words_in_odds(words: [Str]) -> Set<Int> {
+  var pieces = List<Text>(), owners = List<Int>(), found = Set<Int>()
+  for at, word in words {
+    pieces.append(odds_pieces(word))
+    owners.grow_to(pieces.size, at)
+  }
+
+  for start in 0..pieces.size {
+    if odds_end(pieces[start..]) is some(end) { found.extend([owners[start], owners[start + end]]) }
+  }
+
+  found
 }
 
 // Whether a name calls something a cost, and says how much. "Low cost 30%" doesn't.

@@ -136,10 +136,13 @@ fn without_separators(words: [Str]) -> Text {
 fn place_words(words: [Str], neighbors: Neighbors) -> List<Note> {
   under = neighbors.under else fail Misfit.not_a_cost
   var notes = List<Note>(), name_words = List<Str>()
+  in_odds = hints.words_in_odds(words)
   for at, word in words {
+    // The 0.5 in "0.5 percent" or "0.5 in 100" is only part of a probability.
     if under is :chance
         and probability_among_words(word) is some(value)
-        and not hints.is_marked_as_percent(words, at) {
+        and not hints.is_marked_as_percent(words, at)
+        and not in_odds.has(at) {
       if hints.is_marked_as_money(words, at) { fail Misfit.amount_or_probability }
       notes.push(:probability(value))
     } else {
