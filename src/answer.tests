@@ -502,3 +502,81 @@ test "an old report is left out even if its names are like a report's own words"
   drawing = "[{outer}]+-- {inner} --[{inner}]-- {outer} -- 1\n{gap}+-- Other -- 0\n"
   expect_same_again("{drawing}\n# Mine\n{drawing}")
 }
+
+const remarks: List<Text> = [
+  " Agreed in May.",
+  " ok",
+  "   <- quote runs out in June",
+  "\t(too much for us)",
+  ", which hurts",
+  " and we go bust.",
+  " Sam says: choose Win.",
+  " Agreed, after the audit.",
+  " Last year: worth 5 on average.",
+  "  1  2  3  4",
+]
+
+// Goes by how report.stet and risk.stet end their lines, and not by what wording.stet recognizes.
+fn ends_with_name(line: Str) -> Bool {
+  row = cells(line)
+  line.contains(": choose ")
+    or line.starts_with("# Plan: ")
+    or row.size > 4
+      and row[row.size - 1] is not "In favor of" | "Chance of a loss" | "Ends at"
+      and not line.ends_with("%")
+}
+
+// Adds a remark to some of the lines that end with a name, and returns those lines too.
+fn with_remarks(edit dice: random.Rng, written: Str) -> (Text, Text) {
+  var all = "", remarked = ""
+  one_in = 1 + dice.below(6)
+  for line in written.lines() {
+    all += line
+    if ends_with_name(line) and dice.below(one_in) == 0 {
+      remark = remarks[dice.below(remarks.size)]
+      all += remark
+      remarked += "{line}{remark}\n"
+    }
+
+    all += "\n"
+  }
+
+  (all, remarked)
+}
+
+// Changes the figures, and adds options and reorders them, so that most labels change too.
+fn revise(edit fork: sketch.Fork, edit dice: random.Rng) {
+  if fork.kind is :choice and dice.below(2) == 0 {
+    fork.branches.insert(0, helpers.branch(helpers.pays(9), name: fork.branches[0].name))
+  }
+
+  for edit branch in fork.branches {
+    branch.cost = whole(dice.below(9))
+    if edit branch.to is :fork(next) { revise(edit next, edit dice) }
+  }
+}
+
+fn split_output(output: Str) -> (Text, Text) {
+  (drawing, some(rest)) = output.cut_text("\n\n#") else panic("there's no report")
+  (drawing, "#{rest}")
+}
+
+fn with_comments(mine: Str, output: Str) -> Text {
+  if mine.is_empty() { output } else { "{mine}\n{output}" }
+}
+
+test "just the lines that I've added to are copied from a report, whatever else I've changed" {
+  set_time_limit(120s)
+  seed = u32(each(0..500))
+  risks: List<Risk> = [:left_out, :shown, :with_limit(whole(1))]
+  var dice = random.new(seed), drawn = any_tree(seed, is_deep: seed % 4 == 0)
+  (_, written) = split_output(of(by_hand.drawing(drawn, seed), :box, risks[seed % 3]).output)
+  (annotated, mine) = with_remarks(edit dice, written)
+  if dice.below(2) == 0 { revise(edit drawn, edit dice) }
+
+  risk = risks[dice.below(3)]
+  fresh = of(by_hand.drawing(drawn, seed), :box, risk).output
+  expected = with_comments(mine, fresh)
+  expect of("{split_output(fresh).0}\n\n{annotated}", :box, risk).output == expected
+  expect of(expected, :box, risk).output == expected
+}
