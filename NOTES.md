@@ -112,6 +112,9 @@
   in a report's order. Any other line is mine, even in the middle of a report, and so is one that I've
   reworded. Each paragraph after the first takes one `#` with it. `Plan: …` is only the report's if
   that plan has a row in its summary.
+- A verdict, a row, a pick or a plan's title is mine if the name that it ended with is followed by a
+  space or punctuation, and then by anything but more names. The names are those of the tree's branches,
+  and those that the old report's rows start with. The `#` above such a line is still left out.
 - After a blank line, an old report only goes on with a new paragraph that still has its `#`. It never
   goes on into the last run of comments above another tree, since that's where mine are printed, nor
   past the first verdict of a second report.

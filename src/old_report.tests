@@ -87,8 +87,58 @@ test "what's left of a report is left out, when any one paragraph has been delet
 
 test "a line that's been reworded is kept, and the rest of its report isn't" {
   (drawing, written) = redrawn(venue)
-  verdict = written.lines().first_where(line => line.starts_with("# Venue: ")) else panic("none")
-  expect kept(drawing, written.replace(verdict, "{verdict} Really?")) == "#\n{verdict} Really?\n"
+  verdict = first_verdict(written)
+  reworded = verdict.replace("choose", "go with")
+  expect kept(drawing, written.replace(verdict, reworded)) == "#\n{reworded}\n"
+  expect kept(drawing, written.replace(verdict, "{verdict} Really?")) == "{verdict} Really?\n"
+}
+
+fn first_verdict(written: Str) -> Str {
+  written.lines().first_where(line => line.starts_with("# Venue: ")) else panic("none")
+}
+
+test "a copy of the verdict with a remark is kept wherever it's put, and the report isn't" {
+  (drawing, written) = redrawn(venue)
+  lines = written.lines().map(line => "{line}\n")
+  mine = "{first_verdict(written)} {each("Agreed.", "(agreed)")}\n"
+  at = each(0..=lines.size)
+  expect kept(drawing, lines[..at].join("") + mine + lines[at..].join("")) == mine
+}
+
+test "a verdict with a remark doesn't give its place to a comment, or to a saved report" {
+  (drawing, written) = redrawn(venue)
+  verdict = first_verdict(written)
+  mine = "{verdict} {each("Agreed.", "(agreed)")}\n# Lunch: A is the only option, worth 5.\n"
+  expect kept(drawing, "{written.replace("{verdict}\n", mine)}\n{written}") == mine + written
+}
+
+test "a remark is kept after a list of names, even if all but the last have been renamed" {
+  options = ["Go", "A", "B", "C"].map(name => "+-- {name} -- {if name == "Go" { 9 } else { 1 }}")
+  (drawing, written) = redrawn("[ ]{options.join("\n   ")}")
+  edited = drawing.replace(" A ", " X ").replace(" B ", " Y ")
+  remarked = written.replace("A, B and C", "A, B and C, says Sam")
+  expect kept(edited, written) == ""
+  expect kept(edited, remarked).lines() == remarked.lines().filter(line => line.contains("Sam"))
+}
+
+test "the end of a name that's been shortened isn't taken for a remark" {
+  (drawing, written) = redrawn("[ ]+-- Bid low -- 9\n   +-- Walk away -- 1")
+  expect kept(drawing.replace(" low ", " ====").replace(" away ", " -----"), written) == ""
+}
+
+test "a remark is kept whatever the names are like" {
+  name = each("Bid", "Bid, or not", "R and D > 5", "Step 1: choose one", "Plan", "Inc.", "branch 1")
+  gap = " ".repeat(name.size + 2)
+  (drawing, written) = redrawn("[{name}]+-- {name} -- 9\n{gap}+-- {name} low -- 1")
+  lines = written.lines().filter(
+    line => line.trim_suffix(".").ends_with(" {name}")
+      or line.ends_with("{name}")
+      or line.ends_with("low.")
+  )
+  line = each(lines)
+  remarked = line + each(" Check this.", "  low")
+  expect kept(drawing, written.replace("{line}\n", "{remarked}\n"))
+    == "{remarked}\n".repeat(written.count("{line}\n"))
 }
 
 test "a copy of a report, or of any line of it, is kept after a blank line" {

@@ -55,23 +55,26 @@ pub fn is_average(line: Str) -> Bool {
   starts_with_title(line) and ends_with_figure(line, ": worth", " on average.")
 }
 
-// A name may have "That's" in it too, so each one is tried.
-fn states_lead(line: Str) -> Bool {
-  parts = line.split_text(". That's ")
-  for at in 1..parts.size {
-    (lead, some(rest)) = parts[at].cut(' ') else continue
-    has_worth = ends_with_figure(parts[at - 1], ", worth", "")
-    if has_worth and figures.is_as_printed(lead) and rest.starts_with("more than ") { return true }
+// If this is a verdict with a lead, returns all that follows "more than". A name may have "That's"
+// in it too, so each one is tried.
+pub fn runners_up(line: Str) -> Str? {
+  if not starts_with_title(line) or not line.contains(": choose ") { return none }
+  var rest = line
+  while rest.cut_text(". That's ") is (before, some(after)) {
+    rest = after
+    (lead, some(words)) = after.cut(' ') else continue
+    has_figures = ends_with_figure(before, ", worth", "") and figures.is_as_printed(lead)
+    if has_figures and words.strip_prefix("more than ") is some(names) { return names }
   }
 
-  false
+  none
 }
 
 fn is_decision(line: Str) -> Bool {
   if not starts_with_title(line) { return false }
   ends_with_figure(line, " are tied, at", ".")
     or ends_with_figure(line, " is the only option, worth", ".")
-    or line.contains(": choose ") and line.ends_with(".") and states_lead(line)
+    or line.ends_with(".") and runners_up(line) is not none
 }
 
 pub fn has_later_title(line: Str) -> Bool {
@@ -84,24 +87,47 @@ fn cells(line: Str) -> List<Str> {
   row.split_text("  ").map(cell => cell.trim()).filter(cell => cell != "")
 }
 
-// Some letters join up with a space, so a name may have two in a row and take several cells.
-fn is_flip(row: [Str]) -> Bool {
-  (estimate, some(rest)) = (row.first() else return false).cut(' ') else return false
-  if Estimate.from_name(estimate) is none or not rest.starts_with("of ") { return false }
+// If this is a row of flip points, returns which cell has the move. Some letters join up with a
+// space, so a name may have two in a row and take several cells.
+fn find_move(row: [Str]) -> Int? {
+  (estimate, some(rest)) = (try row.first()).cut(' ') else return none
+  if Estimate.from_name(estimate) is none or not rest.starts_with("of ") { return none }
   for at in 3..row.size - 1 {
     is_move = row[at].cut(' ').0 is "up" | "down" | "any"
-    if is_move and row[at - 2..at].all(figures.is_as_printed) { return true }
+    if is_move and row[at - 2..at].all(figures.is_as_printed) { return at }
   }
 
-  false
+  none
 }
 
-// Returns the name in a plan's title, or in its row of the summary, with single spaces.
-pub fn plan_name(line: Str) -> Text? {
-  if line.strip_prefix("# Plan: ") is some(name) { return name.words().list().join(" ") }
+fn is_result(row: [Str]) -> Bool {
+  row.size > 3 and row[..3].all(figures.is_as_printed) and row[2].ends_with("%")
+}
+
+// If this is a row of flip points or of results, returns all that follows its figures.
+pub fn last_column(line: Str) -> Str? {
+  row = cells(line)
+  last_figure = if is_result(row) { 2 } else { try find_move(row) }
+  var rest = line.trim_prefix("#")
+  for cell in row[..=last_figure] { rest = rest.trim_start()[cell.size..] }
+  rest.trim_start()
+}
+
+// Returns the label in the first column of a row of flip points, or of the summary.
+pub fn row_label(line: Str) -> Str? {
+  row = cells(line)
+  if find_move(row) is not none { return row[0].cut_text(" of ").1 }
+  if row.is_empty() { none } else { plan_name(line) }
+}
+
+// Returns the name in a plan's title, or in its row of the summary.
+pub fn plan_name(line: Str) -> Str? {
+  if line.strip_prefix("# Plan: ") is some(name) { return name }
   row = cells(line)
   if row.size < 5 or not row.last_items(4).all(figures.is_as_printed) { return none }
-  row[..row.size - 4].join(" ")
+  var rest = line.trim_prefix("#")
+  for cell in reverse row.last_items(4) { rest = rest.trim_end().trim_suffix(cell) }
+  rest.trim()
 }
 
 pub fn Part.matches(self, line: Str) -> Bool {
@@ -111,7 +137,7 @@ pub fn Part.matches(self, line: Str) -> Bool {
     :later_verdict => has_later_title(line) and is_decision(line)
     :no_flips => line == "# No estimate can change this choice on its own."
     :flip_heading => cells(line) == ["Estimate", "Now", "Flips at", "Move", "In favor of"]
-    :flip => is_flip(cells(line))
+    :flip => find_move(cells(line)) is not none
     :proportions =>
       line == "# When a probability moves, the others of its event keep their proportions."
     :risk_title => line == "# Risk, after all costs:"
@@ -120,10 +146,7 @@ pub fn Part.matches(self, line: Str) -> Bool {
     :plan_title => line.starts_with("# Plan: ")
     :pick => is_between(line, "#   ", ".") and line.contains(": choose ")
     :result_heading => cells(line) == ["Result", "Chance", "This or worse", "Ends at"]
-    :result => {
-      row = cells(line)
-      row.size > 3 and row[..3].all(figures.is_as_printed) and row[2].ends_with("%")
-    }
+    :result => is_result(cells(line))
     :no_plan => line.starts_with("# No plan ")
       and ends_with_figure(line, "# No plan keeps the loss within", ".")
   }

@@ -1,0 +1,126 @@
+// Tells the names at the end of a report's line from words that a person has added after them. The
+// tree may have been edited, which changes its labels, so any label that report.stet could make
+// from its names counts.
+import unicode
+import ./page { Comment }
+import ./sketch { Fork }
+import ./wording { Part }
+
+pub type Names {
+  known: Set<Text> = Set(),
+  sizes: Set<Int> = Set(),
+  quotes_pick: Bool = false,  // Some name has the words that come before a pick's last name.
+  quotes_lead: Bool = false,  // Some name has those that come before a verdict's last names.
+}
+
+fn Names.add(edit self, name: Str) {
+  if name.is_empty() { return }
+  @known.add(name)
+  @sizes.add(name.size)
+}
+
+fn Names.look_for_quotes(edit self, name: Str) {
+  if name.contains(": choose") { @quotes_pick = true }
+  if name.contains(". That's ") and name.contains(" more than") { @quotes_lead = true }
+}
+
+fn Names.add_tree(edit self, fork: Fork) {
+  @look_for_quotes(fork.name)
+  for branch in fork.branches {
+    @add(branch.name)
+    @look_for_quotes(branch.name)
+    if branch.to is :fork(next) { @add_tree(next) }
+  }
+}
+
+// The names that the old report's rows start with count too. Otherwise, once "Walk away" had been
+// shortened to "Walk", "away" would pass for a remark.
+pub fn Names.new(root: Fork, below: [Comment]) -> Names {
+  var names = Names {}
+  names.add_tree(root)
+  names.add("the rest of the tie")
+  for comment in below {
+    label = wording.row_label(comment.text) else continue
+    for name in label.split_text(" > ") { names.add(name) }
+  }
+
+  names
+}
+
+fn after_number(text: Str, before: Str, after: Str) -> Str? {
+  rest = try text.strip_prefix(before)
+  (digits, _) = unicode.split_prefix_where(rest, glyph => glyph is '0'..='9' | ',')
+  size = digits.trim_end_chars(",").size
+  if size == 0 { none } else { rest[size..].strip_prefix(after) }
+}
+
+fn goes_on_with_word(rest: Str) -> Bool {
+  (glyph, _) = rest.bytes.decode_char(0) else return false
+  unicode.is_letter(glyph) or unicode.is_digit(glyph)
+}
+
+// Returns what's left of the text after each name, or step of a label, that it starts with.
+pub fn Names.rests(self, text: Str) -> List<Str> {
+  var rests = List<Str>()
+  for size in @sizes {
+    if text.slice(0, size) is some(start) and @known.has(start) { rests.push(text[size..]) }
+  }
+
+  for (before, after) in [("branch ", ""), ("", " other"), ("", " others")] {
+    if after_number(text, before, after) is some(rest) { rests.push(rest) }
+  }
+
+  rests
+    .filter(rest => not goes_on_with_word(rest))
+    .flat_map(rest => [rest, after_number(rest, " (branch ", ")") else rest])
+    .map(rest => rest.trim_start_chars("*"))
+}
+
+// What comes between the names of a list, or the steps of a label.
+const links: List<Text> = [", ", " and ", " > "]
+
+type Ending = names_alone | remark | no_known_name
+
+// `stops` has what a report may put after the names. Those before the first known one are skipped,
+// since they may have been renamed.
+fn Names.read_ending(self, text: Str, stops: [Str]) -> Ending {
+  var has_name = false, is_linked = List.filled(text.size + 1, false)
+  for at in 0..text.size {
+    is_start = if has_name {
+      is_linked[at]
+    } else {
+      at == 0 or links.any(link => text.bytes[..at].ends_with(link))
+    }
+
+    if not is_start { continue }
+    for rest in @rests(text[at..]) {
+      if stops.has(rest) { return :names_alone }
+      has_name = true
+      for link in links {
+        if rest.strip_prefix(link) is some(next) { is_linked[text.size - next.size] = true }
+      }
+    }
+  }
+
+  if has_name { :remark } else { :no_known_name }
+}
+
+// A remark may say "choose" too, so a later one only counts if it could be a name's.
+fn Names.has_remark_on_pick(self, line: Str) -> Bool {
+  var endings = List<Ending>(), rest = line
+  while rest.cut_text(": choose ").1 is some(picked) and (endings.is_empty() or @quotes_pick) {
+    endings.push(@read_ending(picked, [".", " (tied)."]))
+    rest = line[line.size - picked.size - 1..]
+  }
+
+  endings.has(:remark) and not endings.has(:names_alone)
+}
+
+// Whether this is a row, a pick or a verdict, with more words after the name that it ended with.
+pub fn Names.has_remark(self, line: Str) -> Bool {
+  if wording.last_column(line) is some(text) { return @read_ending(text, [""]) is :remark }
+  if Part.pick.matches(line) { return @has_remark_on_pick(line) }
+  not @quotes_lead
+    and wording.runners_up(line) is some(text)
+    and @read_ending(text, ["."]) is :remark
+}
