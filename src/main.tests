@@ -1559,3 +1559,85 @@ const remarked_plan_answer = """
   #        0    100%           100%  Skip
 
   """
+
+test "each verdict that I've moved is copied above its own tree, and no old table is"
+    with scenarios {
+  expect_answer("--ascii", saved_verdicts, saved_verdicts_answer)
+}
+
+const saved_verdicts = """
+  # Venue: choose Hotel, worth 9. That's 6 more than Office.
+
+              worth 9 (best)
+          +== Hotel ========= 9
+  [Venue]-+
+          |   worth 3
+          +-- Office -------- 3
+
+  #
+  #   Estimate          Now  Flips at  Move    In favor of
+  #   payoff of Hotel     9         3  down 6  Office
+  #   payoff of Office    3         9  up 6    Office
+
+  # Food: choose Dinner, worth 6. That's 2 more than Buffet.
+
+             worth 4
+         +-- Buffet -------- 4
+  [Food]-+
+         |   worth 6 (best)
+         +== Dinner ======== 6
+
+  #
+  #   Estimate          Now  Flips at  Move    In favor of
+  #   payoff of Buffet    4         6  up 2    Buffet
+  #   payoff of Dinner    6         4  down 2  Buffet
+
+  # Demo: worth 20 on average.
+
+             40%  worth 50
+         +-- Signs ------------------- 50
+  (Demo)-+
+         |   60% (filled in)  worth 0
+         +-- Passes ------------------ 0
+  """
+
+const saved_verdicts_answer = """
+  # Venue: choose Hotel, worth 9. That's 6 more than Office.
+
+              worth 9 (best)
+          +== Hotel ========= 9
+  [Venue]-+
+          |   worth 3
+          +-- Office -------- 3
+
+  # Venue: choose Hotel, worth 9. That's 6 more than Office.
+  #
+  #   Estimate          Now  Flips at  Move    In favor of
+  #   payoff of Hotel     9         3  down 6  Office
+  #   payoff of Office    3         9  up 6    Office
+
+  # Food: choose Dinner, worth 6. That's 2 more than Buffet.
+
+             worth 4
+         +-- Buffet -------- 4
+  [Food]-+
+         |   worth 6 (best)
+         +== Dinner ======== 6
+
+  # Food: choose Dinner, worth 6. That's 2 more than Buffet.
+  #
+  #   Estimate          Now  Flips at  Move    In favor of
+  #   payoff of Buffet    4         6  up 2    Buffet
+  #   payoff of Dinner    6         4  down 2  Buffet
+
+  # Demo: worth 20 on average.
+
+             40%  worth 50
+         +-- Signs ------------------- 50
+  (Demo)-+
+         |   60% (filled in)  worth 0
+         +-- Passes ------------------ 0
+
+  # Demo: worth 20 on average.
+
+  """
