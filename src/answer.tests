@@ -580,3 +580,52 @@ test "just the lines that I've added to are copied from a report, whatever else 
   expect of("{split_output(fresh).0}\n\n{annotated}", :box, risk).output == expected
   expect of(expected, :box, risk).output == expected
 }
+
+// Some start like others, or like the title of a later square.
+const root_names: List<Text> = ["", "Deal", "Deal 2", "Deal: Win", "Plan", "After trial", "Note"]
+
+test "a verdict that's moved to just above its tree stays there, and the rest of its report goes" {
+  set_time_limit(120s)
+  seed = u32(each(0..600))
+  risks: List<Risk> = [:left_out, :shown, :with_limit(whole(1))]
+  risk = risks[seed % 3]
+  var dice = random.new(seed), unused = copy root_names, input = "", expected = List<Text>()
+  for _ in 0..2 + dice.below(3) {
+    var drawn = any_tree(u32(dice.below(1000)), is_deep: false)
+    drawn.name = unused.remove(dice.below(unused.size))
+    fresh = of(by_hand.drawing(drawn, seed), :box, risk).output
+    (drawing, written) = split_output(fresh)
+    verdict = written.lines().first_where(line => line != "#" and not line.contains("only part of"))
+      else panic("there's no verdict")
+    is_moved = dice.below(4) > 0
+    saved = if is_moved {
+      verdict + ["", "", " Agreed.", " (May)"][dice.below(4)] + "\n"
+    } else {
+      ""
+    }
+
+    mine = ["", "# Before\n"][dice.below(2)] + saved + ["", "# After\n"][dice.below(2)]
+
+    // A # that's directly above a comment of mine could be mine too.
+    gap = "\n".repeat(if input.ends_with("#\n") { 1 } else { dice.below(3) })
+    input += "{gap}{mine}{"\n".repeat(dice.below(2))}{drawing}\n\n"
+    input += if is_moved { written.replace_first("{verdict}\n", "") } else { written }
+    expected.push(with_comments(mine, fresh))
+  }
+
+  output = expected.join("\n")
+  expect of(input, :box, risk).output == output
+  expect of(output, :box, risk).output == output
+}
+
+test "a tree's own verdicts are left out, even if they could have the next tree's name" {
+  first = each(
+    "[Deal]+-- Win --[ ]-- Go -- 2\n      +-- Lose --[Price]-- Go -- 1",
+    "[Deal]-- Win: big -- 2",
+    "[Deal]+-- Win: big -- 2\n      +-- Lose -- 1",
+    "[Deal: Win]-- Go -- 2",
+    "[ ]-- Go -- 2",
+  )
+  name = each("", "Deal", "Deal: Win", "Deal: choose Win", "After Win", "Price, after Lose")
+  expect_same_again("{first}\n\n[{name}]-- Go -- 3")
+}
