@@ -115,6 +115,9 @@
 - A verdict, a row, a pick or a plan's title is mine if the name that it ended with is followed by a
   space or punctuation, and then by anything but more names. The names are those of the tree's branches,
   and those that the old report's rows start with. The `#` above such a line is still left out.
+- A verdict in the last run of comments above a tree is mine if it has that tree's name, unless it could
+  be a verdict of the tree before, on its root or on a later square. An unnamed root is called `At the
+  start`. The rest of that run is mine too, unless the report of the tree before is in it.
 - After a blank line, an old report only goes on with a new paragraph that still has its `#`. It never
   goes on into the last run of comments above another tree, since that's where mine are printed, nor
   past the first verdict of a second report.

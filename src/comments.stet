@@ -15,7 +15,7 @@ fn without_old_reports(all: [Comment], trees: [Tree], root_lines: [Int]) -> List
     if above == 0 {
       kept.extend(between)
     } else {
-      kept.append(old_report.removed_from(between, trees[above - 1], above < trees.size))
+      kept.append(old_report.removed_from(between, trees[above - 1], trees.get(above)))
     }
   }
 

@@ -18,8 +18,44 @@ fn may_follow(part: Part, last: Part) -> Bool {
   }
 }
 
-// A line with a remark is kept, but it may still hold its place in the report.
-data Line { text: Str, has_remark: Bool, is_verdict: Bool }
+fn verdict_opening(root: Fork) -> Text { "# {report.root_title(root.name)}: " }
+
+// Whether a verdict on one of the squares after this fork could start so.
+fn is_on_later_square(verdict: Str, fork: Fork, names: Names) -> Bool {
+  for branch in fork.branches {
+    :fork(next) = branch.to else continue
+    if is_on_later_square(verdict, next, names) { return true }
+    opening = if next.name.is_empty() { "# After " } else { "# {next.name}, after " }
+    rest = verdict.strip_prefix(opening) else continue
+    if next.kind is :choice and names.starts(rest, followed_by: [": ", " > "]) { return true }
+  }
+
+  false
+}
+
+const after_best_option: List<Str> = [", ", " and ", " is the only option"]
+
+// Whether a verdict has the next tree's name, and not this one's too. One name may start with the
+// other, as "Q1: Venue" does with "Q1". The longer wins, unless it runs on into an option's name.
+fn is_on_next_tree(verdict: Str, root: Fork, next: Fork, names: Names) -> Bool {
+  (opening, next_opening) = (verdict_opening(root), verdict_opening(next))
+  if not verdict.starts_with(next_opening) { return false }
+  if verdict.strip_prefix(opening) is some(rest) {
+    is_on_root = opening.size >= next_opening.size
+      or names.starts(rest, after_best_option)
+      or names.starts(rest.trim_prefix("choose "), after_best_option)
+    if is_on_root { return false }
+  }
+
+  not is_on_later_square(verdict, root, names)
+}
+
+data Line {
+  text: Str,
+  has_remark: Bool,  // It's kept, but it may still hold its place in the report.
+  is_verdict: Bool,
+  is_saved: Bool = false,  // It's the next tree's verdict, which was put above that tree.
+}
 
 fn read_line(text: Str, names: Names) -> Line {
   has_remark = names.has_remark(text)
@@ -32,18 +68,21 @@ fn read_line(text: Str, names: Names) -> Line {
   Line { text, has_remark, is_verdict }
 }
 
+fn Line.may_open_report(self) -> Bool { @is_verdict and not @is_saved }
+
 // A verdict with a remark may be a copy, so it's only the report's if it's the one above the table.
 fn find_verdict(lines: [Line], fits: fn(Str) -> Bool) -> Int? {
   table_at = lines.find_where(line => Part.flip_heading.matches(line.text)) else 0
-  plain = lines.find_where(line => line.is_verdict and not line.has_remark and fits(line.text))
+  plain =
+    lines.find_where(line => line.may_open_report() and not line.has_remark and fits(line.text))
   if plain is some(at) and at < table_at { return at }
-  lines[..table_at].find_where(line => line.is_verdict and fits(line.text)) else plain
+  lines[..table_at].find_where(line => line.may_open_report() and fits(line.text)) else plain
 }
 
 // Prefers a verdict on this root by name. Failing that, the root may have been renamed.
 fn find_first_verdict(lines: [Line], root: Fork) -> Int? {
-  title = "# {report.root_title(root.name)}: "
-  find_verdict(lines, text => text.starts_with(title)) else find_verdict(
+  opening = verdict_opening(root)
+  find_verdict(lines, text => text.starts_with(opening)) else find_verdict(
     lines,
     text => not wording.has_later_title(text)
       and wording.is_average(text) == (root.kind is :chance),
@@ -112,43 +151,73 @@ fn Sorting.keep(edit self, comment: Comment) {
   @kept.push(comment)
 }
 
+// Whether this comment is on the line after the one before it.
+fn is_joined(comments: [Comment], at: Int) -> Bool {
+  0 < at < comments.size and comments[at].line == comments[at - 1].line + 1
+}
+
+fn last_run_start(comments: [Comment]) -> Int {
+  var start = comments.size - 1
+  while is_joined(comments, start) { start -= 1 }
+  start
+}
+
+// Whether this is a lone # that has nothing under it to set apart.
+fn is_spare_separator(comments: [Comment], at: Int) -> Bool {
+  comments[at].text == "#" and (not is_joined(comments, at + 1) or comments[at + 1].text == "#")
+}
+
+// Returns the place in the report that this line holds, if any, and whether the line is kept.
+fn Sorting.place(self, line: Line, at: Int, verdict_at: Int?, names: Names) -> (Part?, Bool) {
+  if line.is_saved { return (none, true) }
+  if verdict_at == at { return (:first_verdict, line.has_remark) }
+  if verdict_at is some(first) and at < first {
+    return if Part.note.matches(line.text) { (:note, false) } else { (none, true) }
+  }
+
+  if not line.has_remark and @part_of(line.text) is some(part) { return (part, false) }
+  (@opened_by(line, names), true)
+}
+
 // Takes the comments between a tree and the next one, and returns those that aren't its old report.
-pub fn removed_from(below: [Comment], tree: Tree, has_next_tree: Bool) -> List<Comment> {
-  if not tree.is_redrawn { return copy below }
+pub fn removed_from(below: [Comment], tree: Tree, next: read Tree?) -> List<Comment> {
+  if not tree.is_redrawn or below.is_empty() { return copy below }
   names = Names(tree.root, below)
-  lines = below.map(comment => read_line(comment.text, names))
+  last_run = last_run_start(below)
+  var lines = below.map(comment => read_line(comment.text, names))
+  if next is some(next_tree) {
+    for edit line in lines[last_run..] {
+      line.is_saved =
+        line.is_verdict and is_on_next_tree(line.text, tree.root, next_tree.root, names)
+    }
+  }
+
   verdict_at = find_first_verdict(lines, tree.root)
   var sorting = Sorting {}
-  for at, comment in below {
-    if at > 0 and comment.line > below[at - 1].line + 1 {
-      sorting.is_apart = true
+  for at, line in lines {
+    if not is_joined(below, at) { sorting.is_apart = true }
 
-      // The next tree's comments are printed in the last run, so it stays whatever it says.
-      is_last_run = below[below.size - 1].line - comment.line == below.size - 1 - at
-      if has_next_tree and is_last_run and sorting.last is not none {
-        return sorting.kept + below[at..]
-      }
+    // The next tree's comments are printed in the last run, so it stays whatever it says. So does
+    // what follows that tree's verdict there, unless this tree's report is in the same run.
+    is_rest_saved = next is not none and at == last_run and sorting.last is not none
+      or line.is_saved and sorting.is_apart and (verdict_at else 0) <= at
+    if is_rest_saved { return sorting.kept + below[at..] }
+
+    // A verdict that has been moved away leaves the # that was between it and the notes.
+    follows_notes = sorting.last == :note and not sorting.is_apart and sorting.separator is none
+    if verdict_at is none and follows_notes and is_spare_separator(below, at) {
+      sorting.go_on_to(:first_verdict)
+      continue
     }
 
-    line = lines[at]
-    (part, is_mine): (Part?, Bool) = match verdict_at {
-      some(first) if at == first => (:first_verdict, line.has_remark)
-      some(first) if at < first => if Part.note.matches(line.text) {
-        (:note, false)
-      } else {
-        (none, true)
-      }
-      _ if not line.has_remark and sorting.part_of(line.text) is some(found) => (found, false)
-      else => (sorting.opened_by(line, names), true)
-    }
-
+    (part, is_kept) = sorting.place(line, at, verdict_at, names)
     if part is some(found) {
-      if is_mine { sorting.go_on_to(found) } else { sorting.leave_out(line.text, found) }
+      if is_kept { sorting.go_on_to(found) } else { sorting.leave_out(line.text, found) }
     } else if sorting.is_apart and sorting.last is not none | some(:note) and line.is_verdict {
       return sorting.kept + below[at..]  // Someone has saved a copy of a report.
     }
 
-    if is_mine { sorting.keep(comment) }
+    if is_kept { sorting.keep(below[at]) }
   }
 
   sorting.kept

@@ -10,6 +10,7 @@ const venue = """
          +-- Office --[ ]-- Lobby -- 1
   """
 
+const next_tree = "[Food]+-- Buffet -- 4\n      +-- Dinner -- 6"
 const demo = "(Demo)-- Signs -- $50k"
 
 // Returns the drawing and the report, which has every section.
@@ -20,7 +21,8 @@ fn redrawn(sketch: Str) -> (Text, Text) {
 }
 
 fn kept(drawing: Str, below: Str, has_next_tree: Bool = false) -> Text {
-  found = removed_from(page.comments(below), reader.read_trees(drawing)[0], has_next_tree)
+  trees = reader.read_trees(if has_next_tree { "{drawing}\n\n{next_tree}" } else { drawing })
+  found = removed_from(page.comments(below), trees[0], trees.get(1))
   found.map(comment => comment.printed()).join("")
 }
 
@@ -153,4 +155,19 @@ test "the comments just above another tree are kept, even if the report could go
   (short, _) = written.cut_text("#\n# Risk")
   expect kept(drawing, "{short}\n{written[short.size..]}", has_next_tree: true)
     == written[short.size..]
+}
+
+test "the next tree's verdict is kept wherever it's put in a report that's just above that tree" {
+  (drawing, written) = redrawn(venue)
+  lines = written.lines().map(line => "{line}\n")
+  mine =
+    "# Food: choose {each("Dinner", "Dinner, after all")}, worth 6. That's 2 more than Buffet.\n"
+  at = each(0..=lines.size)
+  expect kept(drawing, lines[..at].join("") + mine + lines[at..].join(""), has_next_tree: true)
+    == mine
+}
+
+test "a table that's saved with the next tree's verdict is kept with it" {
+  (_, saved) = redrawn(next_tree)
+  expect kept(redrawn(each(venue, demo)).0, saved, has_next_tree: true) == saved
 }

@@ -76,6 +76,11 @@ pub fn Names.rests(self, text: Str) -> List<Str> {
     .map(rest => rest.trim_start_chars("*"))
 }
 
+// Whether the text starts with a name, and goes on in one of these ways.
+pub fn Names.starts(self, text: Str, followed_by: [Str]) -> Bool {
+  @rests(text).any(rest => followed_by.any(words => rest.starts_with(words)))
+}
+
 // What comes between the names of a list, or the steps of a label.
 const links: List<Text> = [", ", " and ", " > "]
 
