@@ -503,6 +503,11 @@ test "an old report is left out even if its names are like a report's own words"
   expect_same_again("{drawing}\n# Mine\n{drawing}")
 }
 
+test "an old report is left out if a branch's name has joined up with the space beside it" {
+  (first, second) = (each("\u{903}A", "A\u{d4e}"), each("\u{903}B", "B\u{d4e}"))
+  expect_same_again("[ ]+-- {first}  -- 1\n   +-- {second}  -- 1\n   +-- C -- {each(0, 2)}")
+}
+
 const remarks: List<Text> = [
   " Agreed in May.",
   " ok",

@@ -13,10 +13,13 @@ pub type Names {
   quotes_lead: Bool = false,  // Some name has those that come before a verdict's last names.
 }
 
+// Some letters join up with a space, so a name may have one at either end, which a row may lose.
 fn Names.add(edit self, name: Str) {
-  if name.is_empty() { return }
-  @known.add(name)
-  @sizes.add(name.size)
+  for form in [name, name.trim_start(), name.trim_end(), name.trim()] {
+    if form.is_empty() { continue }
+    @known.add(form)
+    @sizes.add(form.size)
+  }
 }
 
 fn Names.look_for_quotes(edit self, name: Str) {

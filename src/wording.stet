@@ -91,7 +91,7 @@ fn cells(line: Str) -> List<Str> {
 // space, so a name may have two in a row and take several cells.
 fn find_move(row: [Str]) -> Int? {
   (estimate, some(rest)) = (try row.first()).cut(' ') else return none
-  if Estimate.from_name(estimate) is none or not rest.starts_with("of ") { return none }
+  if Estimate.from_name(estimate) is none or rest.cut(' ').0 != "of" { return none }
   for at in 3..row.size - 1 {
     is_move = row[at].cut(' ').0 is "up" | "down" | "any"
     if is_move and row[at - 2..at].all(figures.is_as_printed) { return at }
@@ -122,7 +122,7 @@ pub fn row_label(line: Str) -> Str? {
 
 // Returns the name in a plan's title, or in its row of the summary.
 pub fn plan_name(line: Str) -> Str? {
-  if line.strip_prefix("# Plan: ") is some(name) { return name }
+  if line.strip_prefix("# Plan: ") is some(name) { return name.trim() }
   row = cells(line)
   if row.size < 5 or not row.last_items(4).all(figures.is_as_printed) { return none }
   var rest = line.trim_prefix("#")
