@@ -128,6 +128,16 @@ test "the end of a name that's been shortened isn't taken for a remark" {
   expect kept(drawing.replace(" low ", " ====").replace(" away ", " -----"), written) == ""
 }
 
+test "the last step of a label isn't taken for a remark once it's been renamed" {
+  inner = "+-- Wait -- 2\n               +-- Wait -- 1"
+  (drawing, written) = redrawn("[ ]-- Bid --[ ]{inner}")
+  expect written.contains("Bid > Wait (branch 2)")
+  expect kept(
+    drawing.replace("Wait", "Hold"),
+    written.replace("of Bid > Wait (branch 2)", "of Bid"),
+  ) == ""
+}
+
 test "a remark is kept whatever the names are like" {
   name = each("Bid", "Bid, or not", "R and D > 5", "Step 1: choose one", "Plan", "Inc.", "branch 1")
   gap = " ".repeat(name.size + 2)

@@ -44,7 +44,7 @@ pub fn Names.new(root: Fork, below: [Comment]) -> Names {
   names.add("the rest of the tie")
   for comment in below {
     label = wording.row_label(comment.text) else continue
-    for name in label.split_text(" > ") { names.add(name) }
+    for step in label.split_text(" > ") { names.add(step.cut_text(" (branch ").0) }
   }
 
   names
