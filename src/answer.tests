@@ -634,3 +634,26 @@ test "a tree's own verdicts are left out, even if they could have the next tree'
   name = each("", "Deal", "Deal: Win", "Deal: choose Win", "After Win", "Price, after Lose")
   expect_same_again("{first}\n\n[{name}]-- Go -- 3")
 }
+
+test "a line of a report that's given a second # is kept, wherever it is and whatever is deleted" {
+  set_time_limit(120s)
+  seed = u32(each(0..300))
+  var dice = random.new(seed)
+  fresh = of(by_hand.drawing(any_tree(seed, is_deep: false), seed), :box, :shown).output
+  (drawing, written) = split_output(fresh)
+  var edited = "", saved = List<Text>()
+  for line in written.lines() {
+    match dice.below(6) {
+      0 | 1 => {
+        saved.push("#{line}")
+        edited += "#{line}\n"
+      }
+      2 => edited += "\n".repeat(dice.below(2))
+      else => edited += "{line}\n"
+    }
+  }
+
+  output = of("{drawing}\n\n{edited}{each("", fresh)}", :box).output
+  expect output.lines().filter(line => line.starts_with("##")) == saved.map(line => line[..])
+  expect of(output, :box).output == output
+}

@@ -38,3 +38,6 @@ test "an exact probability reads back as itself" (part: u32, rest: u32) {
   value = ratio(part, Int(part) + rest + 1)
   expect parse(exact_probability(value)) == Figure { value, form: :share }
 }
+
+// A point never groups thousands.
+expect parse("€50.000")?.value == whole(50)

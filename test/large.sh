@@ -25,6 +25,13 @@ awk '{ print } /^# / { print "# Mine " ++count }' out > annotated
 "$PROGRAM" --max-loss 0 annotated > again
 cmp expected again
 
+# Nor is any of its rows or plans' titles, once a remark has been added to it.
+awk '/Plan [0-9]+\.?$|others$/ && /^# / { print $0 " (mine)"; next } { print }' out > annotated
+{ grep ' (mine)$' annotated; echo; cat out; } > expected
+test "$(grep -c ' (mine)$' annotated)" -gt 100000
+"$PROGRAM" --max-loss 0 annotated > again
+cmp expected again
+
 # Each of 20,000 trees keeps its own comment, through a second run too.
 awk 'BEGIN { for (i = 0; i < 20000; i++) printf "# Tree %d\n(T%d)-- %d\n", i, i, i }' > many
 "$PROGRAM" many > out
@@ -32,6 +39,11 @@ grep -oE '^(# Tree [0-9]+|\(T[0-9]+\))' many > expected
 grep -oE '^(# Tree [0-9]+|\(T[0-9]+\))' out | cmp expected -
 "$PROGRAM" out > again
 cmp out again
+
+# Each keeps its verdict too, once that's been moved to just above it.
+awk 'BEGIN { for (i = 0; i < 20000; i++) printf "# T%d: worth %d on average.\n\n   worth 0\n(T%d)------- %d\n\n", i, i % 1000, i, i % 1000 }' > moved
+"$PROGRAM" moved > out
+test "$(grep -c ' on average\.$' out)" = 40000
 
 # One circle with 50,000 outcomes, which have 1,000 results between them.
 awk 'BEGIN {
