@@ -1,12 +1,13 @@
 # Notes
 
 ## Open questions about the spec
-- Should a report be marked as the program's? Its lines are comments, and copying them would break
-  rule 9, so an old report isn't counted among my comments. Nothing marks it, so it's known by its
-  place and its wording (see the last rules below). A comment of mine that's below a redrawn tree, and
-  is worded just as a report would be at that point, is taken for part of it and isn't copied. So is
-  `# Last year: worth $90,000 on average.` below a redrawn circle whose report I've deleted, since the
-  root may have been renamed. A mark would settle that, but would change the reports.
+- Should a decimal before `in` and a year count as odds? Odds may have any numbers, so `Win 0.3 in 2027`
+  above a circle's branch is refused, as `Flood 0.5 in 100` has to be. `Win 30% in 2027` is read as 30%.
+- Should `0.5 percentage points` be treated as `0.5 percent` is? It's read as 50%, since `0.3 Percentage
+  fee` could be a probability and a name.
+- Should two odd kinds of name be refused? Their drawings may not read back, so they're the known
+  exceptions to rule 9: a root with an unclosed bracket, as in `[( [ )]`, and a square or a circle whose
+  name starts with a combining mark.
 
 ## Rules that must always hold
 1. The probabilities that leave a chance event add up to exactly one, or the event is rejected. A
@@ -19,7 +20,7 @@
 6. A choice holds until an estimate reaches the flip point that I'm shown, and changes there. An
    estimate with no flip point can't change the choice on its own.
 7. An amount in the name of a branch with no cost, or a probability in an option's name, is never
-   passed over in silence.
+   passed over in silence. README.md says what counts as one, and the word `cost` with a digit does.
 8. A note changes no value, mark or flip point, and a tree that needs none prints nothing extra.
 9. Running the output again gives the same output, notes and comments included.
 10. A plan's chances add up to exactly one, and its results average exactly to its worth. For an
@@ -29,8 +30,11 @@
 12. Reordering branches on the page changes no plan's results or chances.
 13. `--risk` and `--max-loss` only add comments to the end of a tree's report. They don't change the
     drawing, its marks, the notes, the verdicts or the flip points.
-14. Each of my comments on a tree that's worked out is printed once, above that tree, in my order.
+14. Each of my comments on a tree that's worked out is printed once, above that tree, in my order,
+    within README.md's limits. One that starts with `##` always is.
 15. A comment changes no value, mark, note, flip point or plan.
+16. A probability that I write with `percent` or as odds, in the ways that are listed below, is never
+    replaced by another in silence.
 
 ## Other rules
 - Text that can't be attached, or a line that can't be followed, stops the whole file, since it could
@@ -51,8 +55,8 @@
   probability. On the line it's part of the name, as in `-- Down 5% --`. It's reported if the words
   beside it suggest money, as in `cost 5%`, `0.5 M` or `0.5 €`.
 - A number that's followed by `percent`, `per cent`, `per-cent`, `pct` or `％`, in any case, is part of
-  the name, and the name might hold a probability. A longer word doesn't count, so `0.5 percentage
-  points` and `0.5 per century` are 50%.
+  the name, and the name might hold a probability. A longer word doesn't count, so `0.5 per century` is
+  50%.
 - A probability isn't filled in if the branch's name, or that of the shape it leads to, might hold one,
   as in `-- Lose 50% --`, `Lose ½` or `1 in 2`. That's reported, and stops the whole file, unless
   there's a `?` above the line.
@@ -105,19 +109,19 @@
   cost, `+30k` is 30,000 and `-0` is 0.
 - In a comment, a control character is whatever a drawing would be refused for, so a mark that sets the
   direction of text becomes a space too. Any kind of space is dropped from a comment's end.
+- Reports have no mark, and keep their wording, so an old one is known by its place and its wording.
 - Only a tree with a `worth …` above some branch can have an old report, and it has at most one,
-  between it and the next tree. That's left out even if the tree has been edited or is now rejected, or
-  the options have changed.
+  between it and the next tree. That's left out even if the tree is now rejected, or its figures or the
+  options have changed. README.md lists the edits that may leave a stale line.
 - A line is part of an old report if it has a report's wording, with any names and figures, and comes
-  in a report's order. Any other line is mine, even in the middle of a report, and so is one that I've
-  reworded. Each paragraph after the first takes one `#` with it. `Plan: …` is only the report's if
-  that plan has a row in its summary.
+  in a report's order. Any other line is mine, even in the middle of a report. Each paragraph after the
+  first takes one `#` with it. `Plan: …` is only the report's if that plan has a row in its summary.
 - A verdict, a row, a pick or a plan's title is mine if the name that it ended with is followed by a
   space or punctuation, and then by anything but more names. The names are those of the tree's branches,
   and those that the old report's rows start with. The `#` above such a line is still left out.
 - A verdict in the last run of comments above a tree is mine if it has that tree's name, unless it could
-  be a verdict of the tree before, on its root or on a later square. An unnamed root is called `At the
-  start`. The rest of that run is mine too, unless the report of the tree before is in it.
-- After a blank line, an old report only goes on with a new paragraph that still has its `#`. It never
-  goes on into the last run of comments above another tree, since that's where mine are printed, nor
-  past the first verdict of a second report.
+  be a verdict of the tree before, on its root or on a later square. An unnamed root is called
+  `At the start`. The rest of that run is mine too, unless the report of the tree before is in it.
+- After a blank line, an old report only goes on with a note, or a new paragraph that still has its `#`.
+  Once it has begun, it doesn't go on past a blank line into the last run of comments above another
+  tree, nor past a second report's verdict that comes after a blank line.

@@ -70,8 +70,9 @@ column. It's 2 for a wrong option or unreadable input, and 3 if output was lost.
 | A payoff | After the line and a space: `500`, `-$20k` or `€1.5M` |
 | A comment | A line that starts with `# ` |
 
-Leave two spaces between figures. A file may hold several trees, one below another. A path may have up
-to 5,000 squares and circles, and a longer one is reported as a mistake. NOTES.md has the finer points.
+Leave two spaces between figures. **A point is always a decimal point,** so `€50.000` is €50. A file may
+hold several trees, one below another. A path may have up to 5,000 squares and circles, and a longer one
+is reported as a mistake. NOTES.md has the finer points.
 
 ## Comments
 
@@ -85,9 +86,41 @@ no note. A rejected tree's comments are left out with it, and a mistake that sto
 none.
 
 The report below a redrawn tree is made of comments too, but it isn't copied: each run writes a new one.
-It's known by its wording, so comments that you add before it, inside it or after it are kept, and so is
-a line of it that you've reworded. To save a line of a report as it is, move it to just above its tree, with
-a blank line before it.
+It has no mark, and is known by its place and its wording. Comments that you add before it, inside it or
+after it are kept. So is a line of it that ends with a name that the tree still has, if you add a remark
+after that, as in `… more than Walk away. Agreed in May.` The whole line is then your comment.
+
+**To save a line of a report, put a second `#` in front of it,** as in `## Deal: choose Pursue, …`. A line
+that starts with `##` is never taken for part of a report. Like any comment, it belongs to the next tree
+below it, so if there are several trees, move it above its own. A root's verdict can also be moved as it
+is, to the last run of comments above its tree, unless the tree before has the same name. Two unnamed
+trees have the same name.
+
+Without `##`, some lines below a redrawn tree can't be told from its report. There's no warning of either
+mistake. **A line of yours may be lost** if:
+- It's worded like a line of a report, whatever its names and figures. `# Last year: worth $90,000 on
+  average.` goes if the circle above has lost its own verdict, and `#   2026  10%  20%  from the CRM`
+  goes straight after a table of results. So does a report's line in which you only change names or
+  figures, or add words among the names.
+- It's in a second report that you've pasted straight below the first, whose tables are lost. Leave a
+  blank line between them. One that's pasted between the drawing and its report is lost whole, and
+  some of the real report is kept instead.
+- It's a verdict that you've saved above a tree, and the tree before has lost its own verdict. It's only
+  safe as described above, so renaming its root, or saving a newer one below it after a blank line, can
+  lose it.
+- Your remark follows a name that the tree no longer has, is joined to the name with no space, or only
+  lengthens it into another name or a list of names. Where a branch's name quotes a whole verdict, remarks
+  on verdicts may go too.
+
+**A stale line may be kept,** and is then printed above a tree, with its old figures, until you delete it:
+- A blank line in a table keeps the rows below it. One between paragraphs may keep the rest of the report.
+- A renamed root may keep its old verdict if you also change its shape or put a new root in front of it,
+  or if the verdict starts with `After` or has `, after` in it. If the next tree has the old name, the
+  whole report may be kept.
+- A name that's gone may pass for another name and a remark, as `Bid low` may if there's still a `Bid`.
+- Rewording or deleting a line may leave a lone `#`. For a row of the risk summary, it leaves that plan's
+  title and picks, and so does a remark there.
+- A tree that has lost every `worth …` counts as drawn by hand, so its whole report is kept.
 
 ## Figures in names
 
@@ -113,6 +146,11 @@ word make no difference, and a whole number doesn't count. It gives:
 
 **A plain number gets no note.** So `Pursue (20,000)` is never charged, and beside a 30%, `Lose 50` is
 filled in as 70%, with no warning.
+
+**A probability in the name of a circle's branch is refused,** unless the branch has a probability or a `?`
+above its line. That goes for `0.5 percent`, `per cent`, `pct` and `％`, and for odds such as `1 in 100`,
+`1-in-100`, `3 chances in 10`, `1:100` and `one in 100`. **Odds in other words aren't noticed,** so beside
+an 80%, `Flood one in ten` is filled in as 20%, with no warning.
 
 ## What could be lost
 
@@ -191,7 +229,8 @@ These are only tested:
   also sketches, and damaged copies of one. The proofs rely on this step to list the trees from the top
   down, and never to take two branches for the same one.
 - Reporting text that could be misread, such as a probability or a labeled cost in a name, and saying
-  where it is. That goes for naming each rejected event too.
+  where it is. Percentages in words, and odds, are tried in many forms and with many numbers. Naming
+  each rejected event is only tested too.
 - The notes on figures in names. Many spellings are tried wherever a name can go. On generated trees,
   the notes have to be just those that are called for, in order, and to change nothing else.
 - Printing. On generated trees, each value, mark and verdict is compared with a slow model that adds up
@@ -204,7 +243,8 @@ These are only tested:
 - Reading the amount after `--max-loss`, and that neither option changes the rest of the output.
 - Finding the comments, telling them from an old report, printing them above their tree, and that they
   change nothing else. Generated files have comments around their trees, with lines of reports among
-  them, and the output is run again. Comments are also put at every line of a report.
+  them, and the output is run again. Comments are also put at every line of a report. Generated reports
+  get remarks and second `#`s, their trees are edited, and their verdicts are moved.
 - The limit of 5,000 squares and circles on a path, and the exit codes.
 
 The models check the values, the flip points and the plans as well, with up to nine forks on a path.
