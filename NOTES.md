@@ -53,7 +53,8 @@
   currency sign or the word `cost` settles it.
 - A percentage, a fraction or a decimal up to 1 among the words above a circle's branch is its
   probability. On the line it's part of the name, as in `-- Down 5% --`. It's reported if the words
-  beside it suggest money, as in `cost 5%`, `0.5 M` or `0.5 €`.
+  beside it suggest money, as in `cost 5%`, `0.5 M` or `0.5 €`. Otherwise it's no part of the name, so
+  `Low cost 0.3` and `Fine, cost of 0.3` are 30%, and get no note.
 - A number that's followed by `percent`, `per cent`, `per-cent`, `pct` or `％`, in any case, is part of
   the name, and the name might hold a probability. A longer word doesn't count, so `0.5 per century` is
   50%.

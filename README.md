@@ -147,10 +147,10 @@ word make no difference, and a whole number doesn't count. It gives:
 **A plain number gets no note.** So `Pursue (20,000)` is never charged, and beside a 30%, `Lose 50` is
 filled in as 70%, with no warning.
 
-**A probability in the name of a circle's branch is refused,** unless the branch has a probability or a `?`
-above its line. That goes for `0.5 percent`, `per cent`, `pct` and `％`, and for odds such as `1 in 100`,
-`1-in-100`, `3 chances in 10`, `1:100` and `one in 100`. **Odds in other words aren't noticed,** so beside
-an 80%, `Flood one in ten` is filled in as 20%, with no warning.
+**A probability in words is refused** in the name of a circle's branch, unless the branch has a
+probability or a `?` above its line. That goes for `0.5 percent`, `per cent`, `pct` and `％`, and for odds
+such as `1 in 100`, `1-in-100`, `3 chances in 10`, `1:100` and `one in 100`. **Odds in other words aren't
+noticed,** so beside an 80%, `Flood one in ten` is filled in as 20%, with no warning.
 
 ## What could be lost
 
