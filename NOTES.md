@@ -1,14 +1,5 @@
 # Notes
 
-## Open questions about the spec
-- Should a decimal before `in` and a year count as odds? Odds may have any numbers, so `Win 0.3 in 2027`
-  above a circle's branch is refused, as `Flood 0.5 in 100` has to be. `Win 30% in 2027` is read as 30%.
-- Should `0.5 percentage points` be treated as `0.5 percent` is? It's read as 50%, since `0.3 Percentage
-  fee` could be a probability and a name.
-- Should two odd kinds of name be refused? Their drawings may not read back, so they're the known
-  exceptions to rule 9: a root with an unclosed bracket, as in `[( [ )]`, and a square or a circle whose
-  name starts with a combining mark.
-
 ## Rules that must always hold
 1. The probabilities that leave a chance event add up to exactly one, or the event is rejected. A
    single missing one is filled in, and one that I wrote is never changed.
@@ -22,7 +13,8 @@
 7. An amount in the name of a branch with no cost, or a probability in an option's name, is never
    passed over in silence. README.md says what counts as one, and the word `cost` with a digit does.
 8. A note changes no value, mark or flip point, and a tree that needs none prints nothing extra.
-9. Running the output again gives the same output, notes and comments included.
+9. Running the output again gives the same output, notes and comments included, except for the two odd
+   kinds of name in README.md's limits.
 10. A plan's chances add up to exactly one, and its results average exactly to its worth. For an
     option's plan, that's the option's worth in the drawing.
 11. The plan within a limit can never lose more than it, and no plan that keeps the limit is worth

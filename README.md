@@ -1,17 +1,20 @@
 # workback
 
-Reads a decision tree that's drawn sideways in plain text, and works back to the average value of
-every branch. It redraws the tree with the best choices marked, and shows how far each estimate can
-move before a choice changes. It can also show what each plan could lose, and find the best plan within
-a limit.
+workback helps you to choose between options whose outcomes are uncertain, such as whether to pursue a
+deal. You draw the decision as a sideways tree in plain text, and it works back to the average value of
+every branch. It redraws the tree with the best choices marked, and shows how far each estimate can move
+before a choice changes. It can also show what each plan could lose, and find the best plan that keeps
+the loss within a limit.
+
+## Working out a tree
+
+Build the program in this folder, and give it a file that has a drawing:
 
     stet build
     tmp/main samples/deal.txt
-    tmp/main --ascii < samples/tender.txt
-    tmp/main --risk samples/tender.txt
-    tmp/main --max-loss 30k samples/tender.txt
 
-The first sample is this sketch:
+That file has the sketch below. The square is a choice, and the circle is a chance event. Pursuing the
+deal costs $20,000, and has a 30% chance of winning $500,000.
 
 ```
                              30%
@@ -22,7 +25,7 @@ The first sample is this sketch:
        +-- Walk away ---------------- $0
 ```
 
-It gives:
+The program prints this:
 
 ```
                                          30%  worth $500,000
@@ -47,14 +50,24 @@ It gives:
 # When a probability moves, the others of its event keep their proportions.
 ```
 
-Each row of the table moves one estimate and holds the rest. At its flip point the options are level.
-An estimate that isn't listed can't change that choice on its own. A `~` marks a number that's rounded
-for display. The output is itself a drawing, so you can edit it and run it again. If you change a
-probability there, replace the filled-in one with `?`.
+Each branch now shows what it's worth, and the best option has a double line. The lines that start with
+`#` are the *report*. It gives a *verdict* on each choice, and then a table of *flip points*.
+
+Each row of the table moves one estimate and holds the rest. At its flip point the options are level, so
+here Pursue stays ahead until the chance of winning falls to 4%. An estimate that isn't listed can't
+change that choice on its own. A `~` marks a number that's rounded for display.
+
+The output is itself a drawing, so you can edit it and run it again. If you change a probability there,
+replace the filled-in one with `?`.
+
+The program reads standard input if you name no file, and `--ascii` has it draw with `+ - | =`:
+
+    tmp/main --ascii < samples/tender.txt
 
 The exit code is 1 for a mistake in the drawing or a rejected event, which are reported by line and
-column. It's 2 for a wrong option or unreadable input, and 3 if output was lost. A closed pipe gives
-141, and running out of memory 102.
+column. An event is rejected if its probabilities can't add up to exactly one. The code is 2 for a wrong
+option or unreadable input, and 3 if output was lost. A closed pipe gives 141, and running out of memory
+gives 102.
 
 ## Drawing a tree
 
@@ -70,89 +83,15 @@ column. It's 2 for a wrong option or unreadable input, and 3 if output was lost.
 | A payoff | After the line and a space: `500`, `-$20k` or `€1.5M` |
 | A comment | A line that starts with `# ` |
 
-Leave two spaces between figures. **A point is always a decimal point,** so `€50.000` is €50. A file may
-hold several trees, one below another. A path may have up to 5,000 squares and circles, and a longer one
-is reported as a mistake. NOTES.md has the finer points.
+Leave two spaces between figures. A file may hold several trees, one below another. NOTES.md has the
+finer points.
 
-## Comments
+## Seeing what could be lost
 
-Your comments are copied to the output. **A comment belongs to the next tree below it. If there's none
-below it, it belongs to the last tree.** A tree's comments go above its drawing, in the order that you
-wrote them, with one blank line after the last. Blank lines between them aren't kept.
+The option with the best average may still lose money. These commands show how much:
 
-Each is copied word for word, even with `--ascii`, from its first `#` and less any spaces or tabs at its
-end. A control character other than a tab becomes a space. A figure in a comment isn't counted, and gets
-no note. A rejected tree's comments are left out with it, and a mistake that stops the whole file prints
-none.
-
-The report below a redrawn tree is made of comments too, but it isn't copied: each run writes a new one.
-It has no mark, and is known by its place and its wording. Comments that you add before it, inside it or
-after it are kept. So is a line of it that ends with a name that the tree still has, if you add a remark
-after that, as in `… more than Walk away. Agreed in May.` The whole line is then your comment.
-
-**To save a line of a report, put a second `#` in front of it,** as in `## Deal: choose Pursue, …`. A line
-that starts with `##` is never taken for part of a report. Like any comment, it belongs to the next tree
-below it, so if there are several trees, move it above its own. A root's verdict can also be moved as it
-is, to the last run of comments above its tree, unless the tree before has the same name. Two unnamed
-trees have the same name.
-
-Without `##`, some lines below a redrawn tree can't be told from its report. There's no warning of either
-mistake. **A line of yours may be lost** if:
-- It's worded like a line of a report, whatever its names and figures. `# Last year: worth $90,000 on
-  average.` goes if the circle above has lost its own verdict, and `#   2026  10%  20%  from the CRM`
-  goes straight after a table of results. So does a report's line in which you only change names or
-  figures, or add words among the names.
-- It's in a second report that you've pasted straight below the first, whose tables are lost. Leave a
-  blank line between them. One that's pasted between the drawing and its report is lost whole, and
-  some of the real report is kept instead.
-- It's a verdict that you've saved above a tree, and the tree before has lost its own verdict. It's only
-  safe as described above, so renaming its root, or saving a newer one below it after a blank line, can
-  lose it.
-- Your remark follows a name that the tree no longer has, is joined to the name with no space, or only
-  lengthens it into another name or a list of names. Where a branch's name quotes a whole verdict, remarks
-  on verdicts may go too.
-
-**A stale line may be kept,** and is then printed above a tree, with its old figures, until you delete it:
-- A blank line in a table keeps the rows below it. One between paragraphs may keep the rest of the report.
-- A renamed root may keep its old verdict if you also change its shape or put a new root in front of it,
-  or if the verdict starts with `After` or has `, after` in it. If the next tree has the old name, the
-  whole report may be kept.
-- A name that's gone may pass for another name and a remark, as `Bid low` may if there's still a `Bid`.
-- Rewording or deleting a line may leave a lone `#`. For a row of the risk summary, it leaves that plan's
-  title and picks, and so does a remark there.
-- A tree that has lost every `worth …` counts as drawn by hand, so its whole report is kept.
-
-## Figures in names
-
-A figure that's part of a name isn't counted, since `Bid $500` and `Discount 10%` are good names. The
-tree is worked out as it's drawn, and its report opens with notes on what wasn't counted. Notes don't
-change the exit code, and a rejected tree gets none.
-
-**An amount.** A name holds one if it has a digit anywhere in it, and either a currency sign or the word
-`cost` or `costs`, in any case. So does one with a word that's a number with `k`, `M` or `B`, such as
-`20k` or `(1.5M)`. Brackets, a sign or punctuation around the word make no difference. If a branch has
-no cost, an amount in its name, or in that of the shape it leads to, gives:
-
-    # Note: the amount in "Pursue ($20k)" is only part of a name. A cost goes below its branch.
-
-Any cost below the line, even 0, stops that note. A root's name gets none. A name that plainly gives a
-cost, as `Bid, cost $20k` does, is refused rather than noted.
-
-**A probability.** If the name of a square's branch has a word that's a percentage, a fraction or a
-decimal, from 0 to 1, the square may have been meant as a circle. Brackets or punctuation around the
-word make no difference, and a whole number doesn't count. It gives:
-
-    # Note: the number in "Win 30%" is only part of a name. A branch from a square has no probability.
-
-**A plain number gets no note.** So `Pursue (20,000)` is never charged, and beside a 30%, `Lose 50` is
-filled in as 70%, with no warning.
-
-**A probability in words is refused** in the name of a circle's branch, unless the branch has a
-probability or a `?` above its line. That goes for `0.5 percent`, `per cent`, `pct` and `％`, and for odds
-such as `1 in 100`, `1-in-100`, `3 chances in 10`, `1:100` and `one in 100`. **Odds in other words aren't
-noticed,** so beside an 80%, `Flood one in ten` is filled in as 20%, with no warning.
-
-## What could be lost
+    tmp/main --risk samples/tender.txt
+    tmp/main --max-loss 30k samples/tender.txt
 
 A *plan* picks one option at each square that it reaches. It never reaches a branch whose probability
 is 0. A *result* is a tip's payoff less every cost on the way from the root, and a *loss* is a result
@@ -160,7 +99,7 @@ below 0.
 
 **`--risk`** adds a section to the end of each tree's report. If the root is a square, each of its
 options gets a plan. If it's a circle, there's one, called `Best plan`. At later squares a plan picks
-the best option. For the second sample, the section starts:
+the best option. For samples/tender.txt, the section starts like this:
 
 ```
 # Risk, after all costs:
@@ -196,6 +135,102 @@ currency. Anything else, a negative amount included, is a wrong option.
 Neither option changes the rest of the output, and a rejected tree gets no section. The section is all
 comments, so the output still reads back.
 
+## Keeping comments
+
+Your comments are copied to the output. **A comment belongs to the next tree below it. If there's none
+below it, it belongs to the last tree.** A tree's comments go above its drawing, in the order that you
+wrote them, with one blank line after the last. Blank lines between them aren't kept.
+
+Each is copied word for word, even with `--ascii`, from its first `#` and less any spaces or tabs at its
+end. A control character other than a tab becomes a space. A figure in a comment isn't counted, and gets
+no note. A rejected tree's comments are left out with it, and a mistake that stops the whole file prints
+none.
+
+The report below a redrawn tree is made of comments too, but it isn't copied: each run writes a new one.
+It has no mark, and is known by its place and its wording. Comments that you add before it, inside it or
+after it are kept. So is a line of it that ends with a name that the tree still has, if you add a remark
+after that, as in `… more than Walk away. Agreed in May.` The whole line is then your comment.
+
+**To save a line of a report, put a second `#` in front of it,** as in `## Deal: choose Pursue, …`. A line
+that starts with `##` is never taken for part of a report. Like any comment, it belongs to the next tree
+below it, so if there are several trees, move it above its own. A root's verdict can also be moved as it
+is, to the last run of comments above its tree, unless the tree before has the same name. Two unnamed
+trees have the same name.
+
+## Figures in names
+
+A figure that's part of a name isn't counted, since `Bid $500` and `Discount 10%` are good names. The
+tree is worked out as it's drawn, and its report opens with notes on what wasn't counted. Notes don't
+change the exit code, and a rejected tree gets none.
+
+**An amount gets a note.** A name holds one if it has a digit anywhere in it, and either a currency sign
+or the word `cost` or `costs`, in any case. So does one with a word that's a number with `k`, `M` or `B`,
+such as `20k` or `(1.5M)`. Brackets, a sign or punctuation around the word make no difference. If a branch
+has no cost, an amount in its name, or in that of the shape it leads to, gives this note:
+
+    # Note: the amount in "Pursue ($20k)" is only part of a name. A cost goes below its branch.
+
+Any cost below the line, even 0, stops that note. A root's name gets none. A name that plainly gives a
+cost, as `Bid, cost $20k` does, is refused rather than noted.
+
+**A probability in an option's name gets a note,** since the square may have been meant as a circle. That
+goes for a word that's a percentage, a fraction or a decimal, from 0 to 1. Brackets or punctuation around
+the word make no difference, and a whole number doesn't count. This is the note:
+
+    # Note: the number in "Win 30%" is only part of a name. A branch from a square has no probability.
+
+**A probability in words is refused** in the name of a circle's branch, unless the branch has a
+probability or a `?` above its line. That goes for `0.5 percent`, `per cent`, `pct` and `％`, and for odds
+such as `1 in 100`, `1-in-100`, `3 chances in 10`, `1:100` and `one in 100`.
+
+## Limits
+
+### Drawings
+
+- A path may have up to 5,000 squares and circles, and a longer one is reported as a mistake.
+- **A point is always a decimal point,** so `€50.000` is €50.
+- Two odd kinds of name may not read back from the output. One is a root with an unclosed bracket, as in
+  `[( [ )]`. The other is a square or a circle whose name starts with a combining mark.
+
+### Numbers in names
+
+- **A plain number gets no note.** So `Pursue (20,000)` is never charged, and beside a 30%, `Lose 50` is
+  filled in as 70%, with no warning.
+- **Odds are only noticed in the forms above.** So beside an 80%, `Flood one in ten` is filled in as 20%,
+  with no warning.
+- Odds may have any numbers, so `Win 0.3 in 2027` above a circle's branch is refused, as
+  `Flood 0.5 in 100` is. `Win 30% in 2027` is read as 30%.
+- `0.5 percentage points` above a circle's branch is read as 50%, since `0.3 Percentage fee` could be a
+  probability and a name.
+
+### Lost and stale lines
+
+Without `##`, some lines below a redrawn tree can't be told from its report. There's no warning of either
+mistake. **A line of yours may be lost** if:
+- It's worded like a line of a report, whatever its names and figures. `# Last year: worth $90,000 on
+  average.` goes if the circle above has lost its own verdict, and `#   2026  10%  20%  from the CRM`
+  goes straight after a table of results. So does a report's line in which you only change names or
+  figures, or add words among the names.
+- It's in a second report that you've pasted straight below the first, whose tables are lost. Leave a
+  blank line between them. One that's pasted between the drawing and its report is lost whole, and
+  some of the real report is kept instead.
+- It's a verdict that you've saved above a tree, and the tree before has lost its own verdict. It's only
+  safe as "Keeping comments" says, so renaming its root, or saving a newer one below it after a blank
+  line, can lose it.
+- Your remark follows a name that the tree no longer has, is joined to the name with no space, or only
+  lengthens it into another name or a list of names. Where a branch's name quotes a whole verdict, remarks
+  on verdicts may go too.
+
+**A stale line may be kept,** and is then printed above a tree, with its old figures, until you delete it:
+- A blank line in a table keeps the rows below it. One between paragraphs may keep the rest of the report.
+- A renamed root may keep its old verdict if you also change its shape or put a new root in front of it,
+  or if the verdict starts with `After` or has `, after` in it. If the next tree has the old name, the
+  whole report may be kept.
+- A name that's gone may pass for another name and a remark, as `Bid low` may if there's still a `Bid`.
+- Rewording or deleting a line may leave a lone `#`. For a row of the risk summary, it leaves that plan's
+  title and picks, and so does a remark there.
+- A tree that has lost every `worth …` counts as drawn by hand, so its whole report is kept.
+
 ## What's proved, and what's tested
 
 The proofs start at a tree that has been read, and stop at the numbers that are handed over for
@@ -224,28 +259,29 @@ These are proved for every tree:
   stay in your order. It isn't proved that all of your comments are kept.
 
 These are only tested:
-- Reading the drawing, and giving each figure to its own branch. Generated trees are drawn as if by
+- The drawing is read, and each figure goes to its own branch. Generated trees are drawn as if by
   hand, with sloping lines, cramped rows and bare figures, and have to read back exactly. There are
   also sketches, and damaged copies of one. The proofs rely on this step to list the trees from the top
   down, and never to take two branches for the same one.
-- Reporting text that could be misread, such as a probability or a labeled cost in a name, and saying
-  where it is. Percentages in words, and odds, are tried in many forms and with many numbers. Naming
-  each rejected event is only tested too.
-- The notes on figures in names. Many spellings are tried wherever a name can go. On generated trees,
+- Text that could be misread, such as a probability or a labeled cost in a name, is reported with its
+  place, and so is each rejected event. Percentages in words, and odds, are tried in many forms and
+  with many numbers.
+- Figures in names get their notes. Many spellings are tried wherever a name can go. On generated trees,
   the notes have to be just those that are called for, in order, and to change nothing else.
-- Printing. On generated trees, each value, mark and verdict is compared with a slow model that adds up
-  every path of every plan, and each row of a table with its flip point. That covers rounding, and the
-  Now and Move columns. Redrawn trees are also read back, with odd names too.
-- Which of several tied options a plan picks, and so that reordering branches changes no plan's results
-  or chances. That goes for each row of a plan's results too, beyond their total, their average and the
-  limit, and for Worst, Best and the chance of a loss. On generated trees, the whole risk section is
+- What's printed is what was worked out. On generated trees, each value, mark and verdict is compared
+  with a slow model that adds up every path of every plan, and each row of a table with its flip point.
+  That covers rounding, and the Now and Move columns. Redrawn trees are also read back, with odd names
+  too.
+- A plan picks the safest of several tied options, so reordering branches changes no plan's results or
+  chances. Each row of a plan's results is only tested too, beyond their total, their average and the
+  limit, and so are Worst, Best and the chance of a loss. On generated trees, the whole risk section is
   compared with a slow model that lists every plan, and the branches are shuffled.
-- Reading the amount after `--max-loss`, and that neither option changes the rest of the output.
-- Finding the comments, telling them from an old report, printing them above their tree, and that they
-  change nothing else. Generated files have comments around their trees, with lines of reports among
+- The amount after `--max-loss` is read, and neither that nor `--risk` changes the rest of the output.
+- Your comments are found, told from an old report and printed above their tree, and they change
+  nothing else. Generated files have comments around their trees, with lines of reports among
   them, and the output is run again. Comments are also put at every line of a report. Generated reports
   get remarks and second `#`s, their trees are edited, and their verdicts are moved.
-- The limit of 5,000 squares and circles on a path, and the exit codes.
+- A path with more than 5,000 squares and circles is refused, and the exit codes are as given above.
 
 The models check the values, the flip points and the plans as well, with up to nine forks on a path.
 No rule rests on a check at run time.
