@@ -189,6 +189,9 @@ such as `1 in 100`, `1-in-100`, `3 chances in 10`, `1:100` and `one in 100`.
 
 - A path may have up to 5,000 squares and circles, and a longer one is reported as a mistake.
 - **A point is always a decimal point,** so `€50.000` is €50.
+- A figure below a branch is charged even if it has a plus sign, so `+$20` there is a cost of $20.
+- If you add an outcome to a redrawn event and give it no probability, it gets 0%, since the one that was
+  filled in now counts as written.
 - Two odd kinds of name may not read back from the output. One is a root with an unclosed bracket, as in
   `[( [ )]`. The other is a square or a circle whose name starts with a combining mark.
 
@@ -202,6 +205,9 @@ such as `1 in 100`, `1-in-100`, `3 chances in 10`, `1:100` and `one in 100`.
   `Flood 0.5 in 100` is. `Win 30% in 2027` is read as 30%.
 - `0.5 percentage points` above a circle's branch is read as 50%, since `0.3 Percentage fee` could be a
   probability and a name.
+- A date or a change in a name can pass for a probability there too. `Ship by 3/15` is read as `Ship by`
+  at 20%, and `Price up 10%` as `Price up` at 10%. Put such a name on the line, with its probability or a
+  `?` above it.
 
 ### Lost and stale lines
 
