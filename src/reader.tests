@@ -384,7 +384,7 @@ test "a number of percent in words is part of a name, whatever the number, and i
 }
 
 test "a word that only starts like percent leaves the number before it a probability" {
-  words = each("per century", "per year", "Percentile", "pctl", "per")
+  words = each("per century", "per year", "Percentile", "percentage points", "pctl", "per")
   expect with_sibling("Flood 0.7 {words}", long_line) == "(Win@30%:1 Flood {words}@70%:0)"
 }
 

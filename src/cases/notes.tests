@@ -293,3 +293,64 @@ const costs_in_names_answer = """
   #   payoff of Low cost                   20,000    50,000  up 30,000   Low cost
 
   """
+
+test "punctuation ends a word in a name, unless it's part of a number" with scenarios {
+  expect_answer("--ascii", punctuated, punctuated_answer)
+}
+
+const punctuated = """
+  [ ]+-- Bid(20k) ------ 9
+     +-- F-35B --------- 8
+     +-- Fee 1,5M ------ 7
+     +-- Low-cost 2 ---- 6
+     +-- Costa Rica 2 -- 5
+     +-- Win-30% ------- 4
+     +-- Win ½ --------- 3
+     +-- Price -10% ---- 2
+  """
+
+const punctuated_answer = """
+          worth 9 (best)
+      +== Bid(20k) ======= 9
+      |
+      |   worth 8
+      +-- F-35B ---------- 8
+      |
+      |   worth 7
+      +-- Fee 1,5M ------- 7
+      |
+      |   worth 6
+      +-- Low-cost 2 ----- 6
+  [ ]-+
+      |   worth 5
+      +-- Costa Rica 2 --- 5
+      |
+      |   worth 4
+      +-- Win-30% -------- 4
+      |
+      |   worth 3
+      +-- Win ½ ---------- 3
+      |
+      |   worth 2
+      +-- Price -10% ----- 2
+
+  # Note: the amount in "Bid(20k)" is only part of a name. A cost goes below its branch.
+  # Note: the amount in "F-35B" is only part of a name. A cost goes below its branch.
+  # Note: the amount in "Fee 1,5M" is only part of a name. A cost goes below its branch.
+  # Note: the amount in "Low-cost 2" is only part of a name. A cost goes below its branch.
+  # Note: the number in "Win-30%" is only part of a name. A branch from a square has no probability.
+  # Note: the number in "Win ½" is only part of a name. A branch from a square has no probability.
+  #
+  # At the start: choose Bid(20k), worth 9. That's 1 more than F-35B.
+  #
+  #   Estimate                Now  Flips at  Move    In favor of
+  #   payoff of Bid(20k)        9         8  down 1  F-35B
+  #   payoff of F-35B           8         9  up 1    F-35B
+  #   payoff of Fee 1,5M        7         9  up 2    Fee 1,5M
+  #   payoff of Low-cost 2      6         9  up 3    Low-cost 2
+  #   payoff of Costa Rica 2    5         9  up 4    Costa Rica 2
+  #   payoff of Win-30%         4         9  up 5    Win-30%
+  #   payoff of Win ½           3         9  up 6    Win ½
+  #   payoff of Price -10%      2         9  up 7    Price -10%
+
+  """

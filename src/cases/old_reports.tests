@@ -263,3 +263,54 @@ const saved_verdicts_answer = """
   # Demo: worth 20 on average.
 
   """
+
+test "saved lines stay, and a moved verdict's # and a renamed root's report go" with scenarios {
+  expect_answer("--ascii", saved_lines, saved_lines_answer)
+}
+
+const saved_lines = """
+  # Fair: worth 80 on average.
+             100% (filled in)  worth 80
+  (Fair)---- Stall $50 ----------------- 80
+
+  # Note: the amount in "Stall $50" is only part of a name. A cost goes below its branch.
+  #
+
+            worth 6 (best)
+        +== Hire ========== 6
+  [Car]-+
+        |   worth 4
+        +-- Buy ----------- 9
+
+  # Van: choose Hire, worth 6. That's 2 more than Buy.
+  #
+  #   Estimate        Now  Flips at  Move    In favor of
+  #   payoff of Hire    6         4  down 2  Buy
+  ##   payoff of Buy     4         6  up 2    Buy
+  """
+
+const saved_lines_answer = """
+  # Fair: worth 80 on average.
+
+             100% (filled in)  worth 80
+  (Fair)---- Stall $50 ----------------- 80
+
+  # Note: the amount in "Stall $50" is only part of a name. A cost goes below its branch.
+  #
+  # Fair: worth 80 on average.
+
+  ##   payoff of Buy     4         6  up 2    Buy
+
+            worth 6
+        +-- Hire ---------- 6
+  [Car]-+
+        |   worth 9 (best)
+        +== Buy =========== 9
+
+  # Car: choose Buy, worth 9. That's 3 more than Hire.
+  #
+  #   Estimate        Now  Flips at  Move    In favor of
+  #   payoff of Hire    6         9  up 3    Hire
+  #   payoff of Buy     9         6  down 3  Hire
+
+  """

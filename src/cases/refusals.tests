@@ -89,3 +89,45 @@ const rates_answer = """
   # At the start: worth 9 on average.
 
   """
+
+test "a number that only looks like odds or a percentage isn't refused" with scenarios {
+  expect_answer("--ascii", near_misses, near_misses_answer)
+}
+
+const near_misses = """
+           Win 30% in 2027
+  (Year)+------------------------- 100
+        |
+        |  Flood 0.5 per century
+        +------------------------- -20
+        |
+        +-- Phase 1: 100 units --- 10
+  """
+
+const near_misses_answer = """
+             30%  worth 100
+         +-- Win in 2027 -------------- 100
+         |
+         |   50%  worth -20
+  (Year)-+-- Flood per century -------- -20
+         |
+         |   20% (filled in)  worth 10
+         +-- Phase 1: 100 units ------- 10
+
+  # Year: worth 22 on average.
+
+  """
+
+test "a decimal before the word in and a year is refused as odds" with scenarios {
+  with_tool(() => {
+    expect run_command("--ascii", input: in_a_year)
+      == refusal(1, "line 1, column 7: {name_or_probability}")
+  })
+}
+
+const in_a_year = """
+        Win 0.3 in 2027
+  ( )+-------------------- 100
+     |
+     +-- Lose ------------ 0
+  """
