@@ -144,7 +144,13 @@ fn Paper.is_free(self, row: Int, from: Int, to: Int) -> Bool {
 
 // Writes the text above (-1) or below (1) the line, wherever it shares a column with it. It may
 // touch one line on its far side too, if `may_touch` allows. Returns false if there's no room.
-fn Paper.note(edit self, line: Line, side: Int, text: Str, may_touch: fn(Line) -> Bool) -> Bool {
+fn Paper.write_beside(
+  edit self,
+  line: Line,
+  side: Int,
+  text: Str,
+  may_touch: fn(Line) -> Bool,
+) -> Bool {
   (row, width) = (line.row + side, columns(text).size)
 
   // Brackets that touch a vertical line are a circle.
@@ -176,22 +182,27 @@ fn Paper.spell_probability(edit self, share: Fraction) -> Text {
 // NOTES.md gives a bare 0 or 1 to the outcome under it, if that has no probability.
 fn Paper.write_cost(edit self, line: Line, cost: Fraction) -> Bool {
   if @dice.below(3) == 0 {
-    return @note(line, 1, @pick(["${cost.top}", "cost {cost.top}", "0.00{cost.top}k"]), _ => true)
+    return @write_beside(
+      line,
+      1,
+      @pick(["${cost.top}", "cost {cost.top}", "0.00{cost.top}k"]),
+      _ => true,
+    )
   }
 
   labeled = copy @labeled
   is_small = cost.top.to_int() is some(0 | 1)
-  @note(
+  @write_beside(
     line,
     1,
     @pick(["{cost.top}", "({cost.top})"]),
     lower => not is_small or lower.leaves is :choice or labeled.has(lower.branch.id),
-  ) or @note(line, 1, "${cost.top}", _ => true)
+  ) or @write_beside(line, 1, "${cost.top}", _ => true)
 }
 
 fn Paper.write_probability(edit self, line: Line) -> Bool {
   share = line.branch.probability else {
-    if line.leaves is :chance and @dice.below(2) == 0 and @note(line, -1, "?", _ => true) {
+    if line.leaves is :chance and @dice.below(2) == 0 and @write_beside(line, -1, "?", _ => true) {
       @labeled.add(line.branch.id)
     }
 
@@ -200,14 +211,17 @@ fn Paper.write_probability(edit self, line: Line) -> Bool {
 
   text = @spell_probability(share)
   if text.has('%') or text.has('p') or text.has('/') { @labeled.add(line.branch.id) }
-  @note(line, -1, text, _ => true)
+  @write_beside(line, -1, text, _ => true)
 }
 
 // A name with a number in it can't go where it could be a cost.
 fn Paper.write_name(edit self, line: Line) {
   name = line.branch.name
   has_digit = name.bytes.any(byte => byte.is_digit())
-  if name.is_empty() or @dice.below(2) == 0 and @note(line, -1, name, _ => not has_digit) { return }
+  if name.is_empty() or @dice.below(2) == 0 and @write_beside(line, -1, name, _ => not has_digit) {
+    return
+  }
+
   _ = @write(line.row, line.to - 4 - columns(name).size - @dice.below(6), " {name} ")
 }
 

@@ -3,8 +3,8 @@
 import ./figures { Figure }
 import ./fraction { Fraction }
 import ./hints
-import ./notes { Neighbors, Note }
 import ./page { Page, Span }
+import ./phrases { Meaning, Neighbors }
 import ./sketch { BranchId, Kind, Problem }
 import ./strokes
 import ./trace { Tracing }
@@ -27,7 +27,7 @@ type Position { span: Span, over: BranchId?, under: BranchId? }
 
 // Returns the phrases that aren't part of any line, in reading order.
 fn free_phrases(sheet: Page, tracing: Tracing) -> List<Span> {
-  var phrases = List<Span>()
+  var found = List<Span>()
   for row in 0..sheet.height() {
     var column = 0
     while column < sheet.width(row) {
@@ -37,12 +37,12 @@ fn free_phrases(sheet: Page, tracing: Tracing) -> List<Span> {
       }
 
       phrase = sheet.phrase(row, column, at => tracing.use_at(row, at) is not :free)
-      phrases.push(phrase)
+      found.push(phrase)
       column = phrase.to
     }
   }
 
-  phrases
+  found
 }
 
 // Returns the branch in this row that shares a column with the phrase.
@@ -59,26 +59,26 @@ fn branch_beside(tracing: Tracing, phrase: Span, row: Int) -> (BranchId, Kind)? 
   found.first()
 }
 
-fn read_phrase(sheet: Page, tracing: Tracing, span: Span) -> List<(Note, Position)> {
+fn read_phrase(sheet: Page, tracing: Tracing, span: Span) -> List<(Meaning, Position)> {
   if strokes.has_strokes(sheet, span) { fail span.problem(trace.not_joined) }
   over = branch_beside(tracing, span, span.row - 1)
   under = branch_beside(tracing, span, span.row + 1)
-  found = notes.read(sheet.text(span), Neighbors {
+  found = phrases.read(sheet.text(span), Neighbors {
     has_over: over is not none,
     under: under?.1,
   }) catch misfit {
     fail span.problem(misfit.message)
   }
 
-  found.map(note => (note, Position { span, over: over?.0, under: under?.0 }))
+  found.map(meaning => (meaning, Position { span, over: over?.0, under: under?.0 }))
 }
 
-fn attach(edit branches: [Attached], note: Note, position: Position) {
+fn attach(edit branches: [Attached], meaning: Meaning, position: Position) {
   span = position.span
-  id = (if note is :cost(_) { position.over } else { position.under })
-    else panic("a note is beside its branch")
+  id = (if meaning is :cost(_) { position.over } else { position.under })
+    else panic("a phrase is beside its branch")
   edit branch = branches[id]
-  match note {
+  match meaning {
     :cost(figure) => {
       if branch.cost is not none {
         fail span.problem("the branch above this already has a cost")
@@ -92,7 +92,7 @@ fn attach(edit branches: [Attached], note: Note, position: Position) {
       }
 
       branch.probability = value
-      branch.was_filled_in = note is :filled_in(_)
+      branch.was_filled_in = meaning is :filled_in(_)
     }
     :left_out => {
       if position.over is not none and (branch.probability is not none or branch.is_left_out) {
@@ -116,7 +116,7 @@ fn attach(edit branches: [Attached], note: Note, position: Position) {
       }
 
       branch.is_in_doubt = branch.probability is none and not branch.is_left_out
-      settled: Note = if branch.is_in_doubt { :probability(figure.value) } else { :cost(figure) }
+      settled: Meaning = if branch.is_in_doubt { :probability(figure.value) } else { :cost(figure) }
       attach(edit branches, settled, position)
     }
   }
@@ -126,17 +126,17 @@ const second_name = "the branch below this already has a name"
 
 // Returns what's attached to each branch, by its id.
 fn attach_phrases(sheet: Page, tracing: Tracing) -> List<Attached> {
-  var problems = List<Problem>(), found = List<(Note, Position)>()
+  var problems = List<Problem>(), found = List<(Meaning, Position)>()
   for span in free_phrases(sheet, tracing) {
     found.append(read_phrase(sheet, tracing, span)) catch problem { problems.push(problem) }
   }
 
   // A ? has to see any probability that it contradicts. A number that's in doubt goes last, and
   // takes whichever place is left.
-  found.sort_by(((note, _)) => (note is :probability_or_cost(_), note is :left_out))
+  found.sort_by(((meaning, _)) => (meaning is :probability_or_cost(_), meaning is :left_out))
   var branches = List.filled(tracing.branch_count, Attached {})
-  for (note, position) in found {
-    attach(edit branches, note, position) catch problem { problems.push(problem) }
+  for (meaning, position) in found {
+    attach(edit branches, meaning, position) catch problem { problems.push(problem) }
   }
 
   if problems.is_empty() { return branches }

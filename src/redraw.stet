@@ -3,8 +3,8 @@
 // Each tip gets a band of three rows: what's above the line, the line, and the cost. A fork's band
 // is made of its branches' bands, and forks of the same depth share a column.
 import ./figures
-import ./notes
 import ./page { Page, text_width }
+import ./phrases
 import ./rollback { Branch, Fork }
 import ./sketch { Kind }
 import ./strokes
@@ -76,12 +76,12 @@ fn name_on_line(name: Str) -> Text {
 }
 
 fn text_above(fork: Fork, branch: Branch, currency: Str) -> Text {
-  value = notes.value_prefix + figures.rounded_amount(branch.value, currency)
+  value = phrases.value_prefix + figures.rounded_amount(branch.value, currency)
   if fork.kind is :choice {
-    return if fork.is_best(branch) { value + notes.best_suffix } else { value }
+    return if fork.is_best(branch) { value + phrases.best_suffix } else { value }
   }
 
-  suffix = if branch.is_filled_in { notes.filled_in_suffix } else { "" }
+  suffix = if branch.is_filled_in { phrases.filled_in_suffix } else { "" }
   "{figures.exact_probability(branch.probability)}{suffix}  {value}"
 }
 

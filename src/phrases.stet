@@ -12,7 +12,7 @@ pub const best_suffix = " (best)"
 pub const filled_in_suffix = " (filled in)"
 
 // A cost belongs to the branch over the phrase, and the others to the branch under it.
-pub type Note =
+pub type Meaning =
   | cost(Figure)
   | probability(Fraction)
   // a probability that an earlier run filled in, and that may have been edited
@@ -75,7 +75,7 @@ fn is_probability(figure: Figure) -> Bool {
     and not whole(1).is_below(figure.value)
 }
 
-fn place_figure(take figure: Figure, neighbors: Neighbors) -> Note {
+fn place_figure(take figure: Figure, neighbors: Neighbors) -> Meaning {
   if neighbors.under == :chance and is_probability(figure) {
     if neighbors.has_over and figure.form is :bare { return :probability_or_cost(figure) }
     return :probability(figure.value)
@@ -95,7 +95,7 @@ fn place_figure(take figure: Figure, neighbors: Neighbors) -> Note {
 }
 
 // Nothing shows whether this number or one of its siblings was edited, so it has to be kept.
-fn place_filled_in(number: Str, neighbors: Neighbors) -> List<Note> {
+fn place_filled_in(number: Str, neighbors: Neighbors) -> List<Meaning> {
   if number == "" or number == "?" { return read("?", neighbors) }
   figure = parse_word(number) else fail Misfit.not_a_figure
   under = neighbors.under else fail Misfit.probability_below
@@ -133,9 +133,9 @@ fn without_separators(words: [Str]) -> Text {
 }
 
 // Reads a name, which may have a probability in it, as in "Win (30%)".
-fn place_words(words: [Str], neighbors: Neighbors) -> List<Note> {
+fn place_words(words: [Str], neighbors: Neighbors) -> List<Meaning> {
   under = neighbors.under else fail Misfit.not_a_cost
-  var notes = List<Note>(), name_words = List<Str>()
+  var found = List<Meaning>(), name_words = List<Str>()
   in_odds = hints.words_in_odds(words)
   for at, word in words {
     // The 0.5 in "0.5 percent" or "0.5 in 100" is only part of a probability.
@@ -144,7 +144,7 @@ fn place_words(words: [Str], neighbors: Neighbors) -> List<Note> {
         and not hints.is_marked_as_percent(words, at)
         and not in_odds.has(at) {
       if hints.is_marked_as_money(words, at) { fail Misfit.amount_or_probability }
-      notes.push(:probability(value))
+      found.push(:probability(value))
     } else {
       name_words.push(word)
     }
@@ -156,10 +156,10 @@ fn place_words(words: [Str], neighbors: Neighbors) -> List<Note> {
     if neighbors.has_over { fail Misfit.name_or_cost }
   }
 
-  if name.is_empty() { notes } else { notes + [:name(name)] }
+  if name.is_empty() { found } else { found + [:name(name)] }
 }
 
-pub fn read(phrase: Str, neighbors: Neighbors) -> List<Note> {
+pub fn read(phrase: Str, neighbors: Neighbors) -> List<Meaning> {
   if not neighbors.has_over and neighbors.under is none { fail Misfit.unattached }
   if phrase == "?" {
     if neighbors.under != :chance { fail Misfit.stray_question_mark }
