@@ -102,6 +102,43 @@ pub fn parse_plain_cost(text: Str) -> Fraction? {
   figure.value
 }
 
+// Reads a figure that may be in parentheses, and may have a label that says what it is, as
+// p=0.3 and cost:20k do.
+pub fn parse_labeled(word: Str) -> Figure? {
+  text = if word.starts_with("(") and word.ends_with(")") {
+    word.trim_prefix("(").trim_suffix(")")
+  } else {
+    word
+  }
+
+  lower = text.lower_ascii()
+  if lower.starts_with("p=") {
+    figure = try parse(text[2..])
+    return if figure.form is :amount { none } else { Figure { ..figure, form: :share } }
+  }
+
+  if lower.starts_with("cost") {
+    figure = try parse(text[4..].trim_start_chars(ascii_set(":= ")))
+    return if figure.form is :share { none } else { Figure { ..figure, form: :amount } }
+  }
+
+  parse(text)
+}
+
+pub fn Figure.is_probability(self) -> Bool {
+  @form is not :amount and not @value.is_negative() and not whole(1).is_below(@value)
+}
+
+// Among words, a whole number is part of the name, as in "Tier 1".
+pub fn probability_among_words(word: Str) -> Fraction? {
+  figure = try parse_labeled(word)
+  if figure.is_probability() and (figure.form is :share or word.has('.')) {
+    figure.value
+  } else {
+    none
+  }
+}
+
 // Writes the size of a number, rounded to this many places, with no trailing zeros.
 fn decimal_text(value: Fraction, places: Size) -> Text {
   scaled = value.top.abs().mul(power_of_ten(places))

@@ -3,7 +3,6 @@
 import unicode
 import ./figures { Figure }
 import ./fraction { whole }
-import ./phrases
 
 // Respells numbers such as ５０％ and ½ in ASCII. That's only for finding them, and not for
 // reading.
@@ -30,7 +29,7 @@ pub fn at_probability(name: Str) -> Bool {
   not words_in_odds(text.words().list()).is_empty()
     or has_spelled_out_share(text.words().map(plain_word))
     or text.words().any(word => {
-      if phrases.parse_word(word)?.form == :amount { return false }
+      if figures.parse_labeled(word)?.form == :amount { return false }
       word.trim_prefix("(").starts_with("p=") or numbers_in(word).any(is_part_of_one)
     })
 }
@@ -118,11 +117,12 @@ pub fn at_cost(name: Str) -> Bool {
   words = lower.split_in(ascii_set(" :;=~()[]"))
     .map(word => word.trim_end_chars(ascii_set(".,")))
     .filter(word => word != "")
-  has_amount = words.any(word => phrases.parse_word(word)?.form == :amount)
+  has_amount = words.any(word => figures.parse_labeled(word)?.form == :amount)
   for at, word in words {
-    if word.starts_with("cost") and phrases.parse_word(word) is not none { return true }
+    if word.starts_with("cost") and figures.parse_labeled(word) is not none { return true }
     if not is_cost_label(word) { continue }
-    if has_amount or words.get(at + 1) is some(next) and phrases.parse_word(next)?.form == :bare {
+    if has_amount
+        or words.get(at + 1) is some(next) and figures.parse_labeled(next)?.form == :bare {
       return true
     }
   }
@@ -139,7 +139,7 @@ fn numbers_in(word: Str) -> List<Text> {
 
 // As in 0.5, 0,5 or 1/2, but not a whole number.
 fn is_part_of_one(number: Str) -> Bool {
-  number.starts_with("0,") or phrases.probability_among_words(number) is not none
+  number.starts_with("0,") or figures.probability_among_words(number) is not none
 }
 
 const multipliers: List<Text> = ["k", "m", "b", "mn", "bn", "thousand", "million", "billion"]
@@ -216,5 +216,5 @@ pub fn holds_amount(name: Str) -> Bool {
 // `at_probability`, this passes over 150% and the like.
 pub fn holds_probability(name: Str) -> Bool {
   number_words(name.replace(" %", "%"))
-    .any(word => phrases.probability_among_words(word) is not none)
+    .any(word => figures.probability_among_words(word) is not none)
 }

@@ -47,36 +47,8 @@ fn is_result(phrase: Str) -> Bool {
     and figure.form is not :share
 }
 
-// Reads a figure that may be in parentheses, and may have a label that says what it is.
-pub fn parse_word(word: Str) -> Figure? {
-  text = if word.starts_with("(") and word.ends_with(")") {
-    word.trim_prefix("(").trim_suffix(")")
-  } else {
-    word
-  }
-
-  lower = text.lower_ascii()
-  if lower.starts_with("p=") {
-    figure = try figures.parse(text[2..])
-    return if figure.form is :amount { none } else { Figure { ..figure, form: :share } }
-  }
-
-  if lower.starts_with("cost") {
-    figure = try figures.parse(text[4..].trim_start_chars(ascii_set(":= ")))
-    return if figure.form is :share { none } else { Figure { ..figure, form: :amount } }
-  }
-
-  figures.parse(text)
-}
-
-fn is_probability(figure: Figure) -> Bool {
-  figure.form is not :amount
-    and not figure.value.is_negative()
-    and not whole(1).is_below(figure.value)
-}
-
 fn place_figure(take figure: Figure, neighbors: Neighbors) -> Meaning {
-  if neighbors.under == :chance and is_probability(figure) {
+  if neighbors.under == :chance and figure.is_probability() {
     if neighbors.has_over and figure.form is :bare { return :probability_or_cost(figure) }
     return :probability(figure.value)
   }
@@ -97,21 +69,11 @@ fn place_figure(take figure: Figure, neighbors: Neighbors) -> Meaning {
 // Nothing shows whether this number or one of its siblings was edited, so it has to be kept.
 fn place_filled_in(number: Str, neighbors: Neighbors) -> List<Meaning> {
   if number == "" or number == "?" { return read("?", neighbors) }
-  figure = parse_word(number) else fail Misfit.not_a_figure
+  figure = figures.parse_labeled(number) else fail Misfit.not_a_figure
   under = neighbors.under else fail Misfit.probability_below
   if under is :choice { fail Misfit.probability_of_option }
-  if not is_probability(figure) { fail Misfit.not_a_probability }
+  if not figure.is_probability() { fail Misfit.not_a_probability }
   [:filled_in(figure.value)]
-}
-
-// Among words, a whole number is part of the name, as in "Tier 1".
-pub fn probability_among_words(word: Str) -> Fraction? {
-  figure = try parse_word(word)
-  if is_probability(figure) and (figure.form is :share or word.has('.')) {
-    figure.value
-  } else {
-    none
-  }
 }
 
 // Takes text with a digit in it. It's no name if it's one word such as 3O%, or has no letters.
@@ -140,7 +102,7 @@ fn place_words(words: [Str], neighbors: Neighbors) -> List<Meaning> {
   for at, word in words {
     // The 0.5 in "0.5 percent" or "0.5 in 100" is only part of a probability.
     if under is :chance
-        and probability_among_words(word) is some(value)
+        and figures.probability_among_words(word) is some(value)
         and not hints.is_marked_as_percent(words, at)
         and not in_odds.has(at) {
       if hints.is_marked_as_money(words, at) { fail Misfit.amount_or_probability }
@@ -173,6 +135,6 @@ pub fn read(phrase: Str, neighbors: Neighbors) -> List<Meaning> {
     return place_filled_in(number.trim(), neighbors)
   }
 
-  if parse_word(text) is some(figure) { return [place_figure(figure, neighbors)] }
+  if figures.parse_labeled(text) is some(figure) { return [place_figure(figure, neighbors)] }
   place_words(text.words().list(), neighbors)
 }

@@ -1,7 +1,6 @@
 // Follows a drawing's lines from each root to its tips. It records what each cell is used for,
 // so that whatever is left can be attached to a branch or reported.
 import ./figures { Figure }
-import ./phrases
 import ./page { Page, Span, cell }
 import ./sketch { BranchId, Kind }
 import ./strokes { Heading, Shape, is_line }
@@ -238,7 +237,7 @@ fn Tracing.check_title(self, title: Span) {
   var column = @sheet.skip_spaces(title.row, 0)
   while column < title.to {
     words = @sheet.phrase(title.row, column, at => at >= title.to)
-    if phrases.parse_word(@sheet.text(words)) is not none {
+    if figures.parse_labeled(@sheet.text(words)) is not none {
       fail words.problem(
         "a figure can't be to the left of a root: put it beside a branch, or a name in the brackets"
       )
