@@ -4,12 +4,12 @@ import unicode
 import ./figures
 import ./flips { Flip }
 import ./fraction { Fraction, whole }
+import ./notes
 import ./planner { Prospect }
 import ./plans { Plan }
 import ./results
 import ./rollback { Branch, Fork }
 import ./sketch { BranchId }
-import ./uncounted
 
 part risk
 
@@ -172,8 +172,8 @@ fn Report.add_later_decisions(edit self, fork: Fork) {
 
 pub fn of(root: Fork, currency: Str, risk: Risk = :left_out) -> Text {
   var report = Report { labels: label_branches(root), currency }
-  notes = uncounted.notes(root)
-  if not notes.is_empty() { report.lines.append([""] + notes) }
+  noted = notes.find(root)
+  if not noted.is_empty() { report.lines.append([""] + noted) }
 
   title = root_title(root.name)
   match root.kind {

@@ -1,5 +1,5 @@
-// Finds the figures in a tree that are only part of a name. The drawing can't show whether one was
-// meant to count, since "Bid $500" is a good name, so the report has a note for each.
+// The notes that open a report. Each is about a figure that's only part of a name. The drawing
+// can't show whether it was meant to count, since "Bid $500" is a good name, so it isn't refused.
 import ./hints
 import ./rollback { Fork }
 
@@ -30,7 +30,7 @@ fn add_branches(fork: Fork, edit found: Set<Text>) {
 }
 
 // Returns the notes from the top branch down, with none repeated.
-pub fn notes(root: Fork) -> List<Text> {
+pub fn find(root: Fork) -> List<Text> {
   var found = Set<Text>()
   add_branches(root, edit found)
   found.into_list()
