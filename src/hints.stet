@@ -1,23 +1,8 @@
 // Spots what could have been meant as a figure among words, so that it's reported and not misread.
 // Nothing here ever gives a figure its value.
-import unicode
 import ./figures { Figure }
 import ./fraction { whole }
-
-// Respells numbers such as ５０％ and ½ in ASCII. That's only for finding them, and not for
-// reading.
-fn with_ascii_numbers(text: Str) -> Text {
-  if text.is_ascii() { return text }
-  text.char_list()
-    .map(glyph => {
-      if unicode.digit_value(glyph) is some(digit) { return "{digit}" }
-      is_part_of_number = glyph is '％' | '．' | '\u{ff0f}' | '\u{2044}' | '¼'..='¾' | '⅐'..='⅞'
-      if is_part_of_number { unicode.nfkc("{glyph}").replace("\u{2044}", "/") } else { "{glyph}" }
-    })
-    .join("")
-}
-
-pub fn has_digit(text: Str) -> Bool { with_ascii_numbers(text).bytes.any(byte => byte.is_digit()) }
+import ./name_words { has_digit, is_currency_sign, with_ascii_numbers }
 
 const probability_labels: List<Text> = ["p", "prob", "probability", "chance", "odds"]
 
@@ -27,10 +12,10 @@ pub fn at_probability(name: Str) -> Bool {
   text = with_ascii_numbers(name).lower_ascii().replace(" =", "=")
   if ["%", "percent", "per cent"].any(sign => text.contains(sign)) { return true }
   not words_in_odds(text.words().list()).is_empty()
-    or has_spelled_out_share(text.words().map(plain_word))
+    or has_spelled_out_share(text.words().map(name_words.trimmed))
     or text.words().any(word => {
       if figures.parse_labeled(word)?.form == :amount { return false }
-      word.trim_prefix("(").starts_with("p=") or numbers_in(word).any(is_part_of_one)
+      word.trim_prefix("(").starts_with("p=") or name_words.number_runs(word).any(is_part_of_one)
     })
 }
 
@@ -52,7 +37,7 @@ fn has_spelled_out_share(words: [Text]) -> Bool {
 }
 
 fn starts_with_percent(text: Str) -> Bool {
-  match bare_words(text.lower_ascii()) {
+  match name_words.bare(text.lower_ascii()) {
     ["percent" | "pct", ..] | ["per", "cent", ..] => true
     [word, ..] => word.starts_with("%")
     [] => false
@@ -62,18 +47,6 @@ fn starts_with_percent(text: Str) -> Bool {
 // Whether the words after this number make it hundredths, as in "0.5 percent".
 pub fn is_marked_as_percent(words: [Str], at: Size) -> Bool {
   not words[at].has('%') and starts_with_percent(words[at + 1..].first_items(2).join(" "))
-}
-
-// Splits a word at its hyphens and punctuation. The sign in 1:100 or 1 / 100 becomes "in".
-fn odds_pieces(word: Str) -> List<Text> {
-  if word is "/" | ":" { return ["in"] }
-  var text = ""
-  for side in with_ascii_numbers(word).lower_ascii().replace("-", " ").split(':') {
-    is_ratio = has_digit(text.last_bytes(1)) and has_digit(side.trim_prefix(".").first_bytes(1))
-    text += if is_ratio { " in {side}" } else { " {side}" }
-  }
-
-  bare_words(text)
 }
 
 fn odds_number(piece: Str) -> Figure? {
@@ -100,7 +73,7 @@ fn odds_end(pieces: [Text]) -> Int? {
 pub fn words_in_odds(words: [Str]) -> Set<Int> {
   var pieces = List<Text>(), owners = List<Int>(), found = Set<Int>()
   for at, word in words {
-    pieces.append(odds_pieces(word))
+    pieces.append(name_words.odds_pieces(word))
     owners.grow_to(pieces.size, at)
   }
 
@@ -114,9 +87,7 @@ pub fn words_in_odds(words: [Str]) -> Set<Int> {
 // Whether a name calls something a cost, and says how much. "Low cost 30%" doesn't.
 pub fn at_cost(name: Str) -> Bool {
   lower = with_ascii_numbers(name).lower_ascii()
-  words = lower.split_in(ascii_set(" :;=~()[]"))
-    .map(word => word.trim_end_chars(ascii_set(".,")))
-    .filter(word => word != "")
+  words = name_words.labels_and_figures(lower)
   has_amount = words.any(word => figures.parse_labeled(word)?.form == :amount)
   for at, word in words {
     if word.starts_with("cost") and figures.parse_labeled(word) is not none { return true }
@@ -132,11 +103,6 @@ pub fn at_cost(name: Str) -> Bool {
 
 fn is_cost_label(word: Str) -> Bool { word is "cost" | "costs" }
 
-fn numbers_in(word: Str) -> List<Text> {
-  runs = word.bytes.split_where(byte => not byte.is_digit() and not ".,/".has(byte))
-  runs.map(run => Text(run.utf8_lossy().trim_end_chars(ascii_set(".,/"))))
-}
-
 // As in 0.5, 0,5 or 1/2, but not a whole number.
 fn is_part_of_one(number: Str) -> Bool {
   number.starts_with("0,") or figures.probability_among_words(number) is not none
@@ -145,65 +111,31 @@ fn is_part_of_one(number: Str) -> Bool {
 const multipliers: List<Text> = ["k", "m", "b", "mn", "bn", "thousand", "million", "billion"]
 const currency_codes: List<Text> = ["usd", "eur", "gbp", "jpy", "inr"]
 
-fn plain_word(word: Str) -> Text { word.trim_chars(ascii_set("():.,")).lower_ascii() }
-
-fn is_currency_sign(glyph: Char) -> Bool { unicode.category(glyph) is :currency_symbol }
-
 // As in €, M€ or USD, with no number of its own.
 fn is_currency_word(word: Str) -> Bool {
-  currency_codes.has(plain_word(word))
+  currency_codes.has(name_words.trimmed(word))
     or not has_digit(word) and word.char_list().any(is_currency_sign)
 }
 
 // Whether the words beside this number suggest that it's money. In "Low cost 0.3" they don't.
 pub fn is_marked_as_money(words: [Str], at: Size) -> Bool {
-  if at == 1 and is_cost_label(plain_word(words[0])) { return true }
+  if at == 1 and is_cost_label(name_words.trimmed(words[0])) { return true }
   if words[at].has('%') or words[at].has('=') { return false }
   if words.get(at - 1) is some(before) and is_currency_word(before) { return true }
-  words.get(at + 1) is some(next) and (is_currency_word(next) or multipliers.has(plain_word(next)))
-}
-
-fn is_word_glyph(glyph: Char) -> Bool {
-  unicode.is_letter(glyph)
-    or unicode.category(glyph) is :decimal_number | :other_number
-    or is_currency_sign(glyph)
-    or glyph == '%'
-}
-
-// Punctuation ends a word, as in "Bid(20k)", "No.5" or "Win-30%", unless it's part of a number.
-fn is_in_word(before: Char, glyph: Char, after: Char) -> Bool {
-  match glyph {
-    '.' => after.is_digit() and not unicode.is_letter(before) and before != '.'
-    ',' | '/' => before.is_digit() and after.is_digit()
-    '-' | '−' =>
-      (after.is_digit() or after == '.') and (is_currency_sign(before) or not is_word_glyph(before))
-    else => is_word_glyph(glyph)
-  }
-}
-
-// Returns the words of a name, without the brackets and punctuation around them.
-fn bare_words(name: Str) -> List<Text> {
-  glyphs = " {with_ascii_numbers(name)} ".char_list()
-  var text = ""
-  for at in 1..glyphs.size - 1 {
-    text.push_char(
-      if is_in_word(glyphs[at - 1], glyphs[at], glyphs[at + 1]) { glyphs[at] } else { ' ' }
-    )
-  }
-
-  text.words().map(word => Text(word))
+  words.get(at + 1) is some(next)
+    and (is_currency_word(next) or multipliers.has(name_words.trimmed(next)))
 }
 
 // Returns the words of a name that mix digits with something else. A decimal comma, as in 1,5M,
 // becomes a point.
 fn number_words(name: Str) -> List<Text> {
-  bare_words(name)
+  name_words.bare(name)
     .filter(word => 0 < word.bytes.count(byte => byte.is_digit()) < word.size)
     .map(word => if figures.parse(word) is none { word.replace(",", ".") } else { word })
 }
 
 fn has_cost_label(name: Str) -> Bool {
-  unicode.split_where(name.lower_ascii(), glyph => not unicode.is_letter(glyph)).any(is_cost_label)
+  name_words.letter_runs(name.lower_ascii()).any(is_cost_label)
 }
 
 // Whether a name has a word such as 20k, or a digit and either a currency sign or the word "cost".

@@ -3,6 +3,7 @@ import unicode
 import ./figures { Figure }
 import ./fraction { Fraction, whole }
 import ./hints
+import ./name_words
 import ./sketch { Kind }
 import ./strokes
 
@@ -97,7 +98,7 @@ fn without_separators(words: [Str]) -> Text {
 // Reads a name, which may have a probability in it, as in "Win (30%)".
 fn place_words(words: [Str], neighbors: Neighbors) -> List<Meaning> {
   under = neighbors.under else fail Misfit.not_a_cost
-  var found = List<Meaning>(), name_words = List<Str>()
+  var found = List<Meaning>(), in_name = List<Str>()
   in_odds = hints.words_in_odds(words)
   for at, word in words {
     // The 0.5 in "0.5 percent" or "0.5 in 100" is only part of a probability.
@@ -108,12 +109,12 @@ fn place_words(words: [Str], neighbors: Neighbors) -> List<Meaning> {
       if hints.is_marked_as_money(words, at) { fail Misfit.amount_or_probability }
       found.push(:probability(value))
     } else {
-      name_words.push(word)
+      in_name.push(word)
     }
   }
 
-  name = without_separators(name_words)
-  if hints.has_digit(name) {
+  name = without_separators(in_name)
+  if name_words.has_digit(name) {
     if is_mistyped_figure(name) or figures.parse(name) is not none { fail Misfit.not_a_figure }
     if neighbors.has_over { fail Misfit.name_or_cost }
   }
