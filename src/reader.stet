@@ -2,9 +2,9 @@
 // it's reported.
 import ./figures { Figure }
 import ./fraction { Fraction }
-import ./hints
 import ./page { Page, Span }
 import ./phrases { Meaning, Neighbors }
+import ./refusals
 import ./sketch { BranchId, Kind, Problem }
 import ./strokes
 import ./trace { Tracing }
@@ -157,22 +157,6 @@ fn amount(figure: Figure, span: Span, edit currency: Text) -> Fraction {
   figure.value
 }
 
-// Filling in a branch's probability would overrule one that's been taken for part of a name.
-fn check_not_probability(name: Str, span: Span) {
-  if hints.at_probability(name) {
-    fail span.problem(
-      "this could be a name or a probability: put the probability, or a ?, above the line"
-    )
-  }
-}
-
-// A branch would go uncharged if its cost had been taken for part of a name.
-fn check_not_cost(name: Str, span: Span) {
-  if hints.at_cost(name) {
-    fail span.problem("this could be a name or a cost: put the cost, or a 0, below the line")
-  }
-}
-
 fn assemble(fork: trace.Fork, attached: [Attached], edit currency: Text) -> sketch.Fork {
   var branches = List<sketch.Branch>()
   for branch in fork.branches {
@@ -187,10 +171,10 @@ fn assemble(fork: trace.Fork, attached: [Attached], edit currency: Text) -> sket
     if branch.to is :fork(next) { names.push((next.shape.name, next.shape.span)) }
     for (text, span) in names {
       if fork.shape.kind is :chance and written.probability is none and not written.is_left_out {
-        check_not_probability(text, span)
+        refusals.check_not_probability(text, span)
       }
 
-      if written.cost is none { check_not_cost(text, span) }
+      if written.cost is none { refusals.check_not_cost(text, span) }
     }
 
     cost = if written.cost is some((figure, span)) {
@@ -234,12 +218,7 @@ fn read_page(sheet: Page) -> List<sketch.Tree> {
   attached = attach_phrases(sheet, tracing)
   var trees = List<sketch.Tree>()
   for fork in tracing.roots {
-    if hints.at_cost(fork.shape.name) {
-      fail fork.shape.span.problem(
-        "this could be a name or a cost: put a cost below a branch, or a title in a comment"
-      )
-    }
-
+    refusals.check_root_not_cost(fork.shape.name, fork.shape.span)
     var currency = ""
     root = assemble(fork, attached, edit currency)
     trees.push(sketch.Tree { root, currency, is_redrawn: has_value(fork, attached) })
