@@ -165,11 +165,10 @@ fn expect_report(fork: sketch.Fork, title: Str, edit lines: Deque<Text>, currenc
   if fork.kind is :choice {
     expect_verdict(between(next_line(edit lines), "{title}: ", ""), fork, currency)
     found = flips.find(rollback.work_back(fork))
+    expect found.is_empty() == (fork.branches.size == 1)
     if not found.is_empty() {
       expect next_line(edit lines).starts_with("Estimate  ")
       for flip in found { expect_row(next_line(edit lines), flip, fork, currency) }
-    } else if fork.branches.size > 1 {
-      expect next_line(edit lines) == "No estimate can change this choice on its own."
     }
   }
 

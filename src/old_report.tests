@@ -39,6 +39,14 @@ test "a report is left out after a square is changed to a circle" {
   expect kept(drawing.replace("[Bid]", "(Bid)"), written) == ""
 }
 
+test "the line that no estimate can change a choice is left out after a verdict, and only there" {
+  (drawing, _) = redrawn(next_tree)
+  verdict = "# Food: choose Dinner, worth 6. That's 2 more than Buffet.\n"
+  no_flips = "# No estimate can change this choice on its own.\n"
+  expect kept(drawing, verdict + no_flips) == ""
+  expect kept(drawing, no_flips + verdict) == no_flips
+}
+
 test "a tree that was drawn by hand has no report" {
   (_, written) = redrawn(venue)
   expect kept(venue, written) == written

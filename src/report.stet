@@ -112,12 +112,9 @@ fn Report.add_table(edit self, rows: [List<Text>], alignments: [unicode.Align]) 
   for line in unicode.format_table(rows, alignments).lines() { @lines.push("  {line}") }
 }
 
+// The table always has a row, since each option leads to some payoff that could rise.
 fn Report.add_flips(edit self, decision: Fork, best: [BranchId], runners_up: [BranchId]) {
   found = flips.find(decision)
-  if found.is_empty() {
-    return @lines.push("No estimate can change this choice on its own.")
-  }
-
   var rows: List<List<Text>> = [["Estimate", "Now", "Flips at", "Move", "In favor of"]]
   for flip in found {
     favored = match flip.favored {
