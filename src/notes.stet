@@ -4,6 +4,7 @@ import ./figures
 import ./hints
 import ./name_words
 import ./rollback { Fork }
+import ./wording
 
 // Returns the words of a name that mix digits with something else. A decimal comma, as in 1,5M,
 // becomes a point.
@@ -29,19 +30,11 @@ fn is_noted_for_probability(name: Str) -> Bool {
 }
 
 fn add_amount(name: Str, edit found: Set<Text>) {
-  if is_noted_for_amount(name) {
-    found.add(
-      "Note: the amount in \"{name}\" is only part of a name. A cost goes below its branch."
-    )
-  }
+  if is_noted_for_amount(name) { found.add(wording.amount_note(name)) }
 }
 
 fn add_probability(name: Str, edit found: Set<Text>) {
-  if is_noted_for_probability(name) {
-    found.add(
-      "Note: the number in \"{name}\" is only part of a name. A branch from a square has no probability."
-    )
-  }
+  if is_noted_for_probability(name) { found.add(wording.probability_note(name)) }
 }
 
 fn add_branches(fork: Fork, edit found: Set<Text>) {

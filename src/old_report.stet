@@ -3,7 +3,6 @@
 // there's doubt a line is kept, since a stale line can be seen and a lost one can't.
 import ./page { Comment }
 import ./remarks { Names }
-import ./report
 import ./sketch { Fork, Tree }
 import ./wording { Part }
 
@@ -18,22 +17,19 @@ fn may_follow(part: Part, last: Part) -> Bool {
   }
 }
 
-fn verdict_opening(root: Fork) -> Text { "# {report.root_title(root.name)}: " }
+fn verdict_opening(root: Fork) -> Text { wording.verdict_opening(wording.root_title(root.name)) }
 
 // Whether a verdict on one of the squares after this fork could start so.
 fn is_on_later_square(verdict: Str, fork: Fork, names: Names) -> Bool {
   for branch in fork.branches {
     :fork(next) = branch.to else continue
     if is_on_later_square(verdict, next, names) { return true }
-    opening = if next.name.is_empty() { "# After " } else { "# {next.name}, after " }
-    rest = verdict.strip_prefix(opening) else continue
-    if next.kind is :choice and names.starts(rest, followed_by: [": ", " > "]) { return true }
+    rest = wording.from_label_in_title(verdict, next.name) else continue
+    if next.kind is :choice and names.starts(rest, wording.after_name_in_title) { return true }
   }
 
   false
 }
-
-const after_best_option: List<Str> = [", ", " and ", " is the only option"]
 
 // Whether a verdict has the next tree's name, and not this one's too. One name may start with the
 // other, as "Q1: Venue" does with "Q1". The longer wins, unless it runs on into an option's name.
@@ -42,8 +38,7 @@ fn is_on_next_tree(verdict: Str, root: Fork, next: Fork, names: Names) -> Bool {
   if not verdict.starts_with(next_opening) { return false }
   if verdict.strip_prefix(opening) is some(rest) {
     is_on_root = opening.size >= next_opening.size
-      or names.starts(rest, after_best_option)
-      or names.starts(rest.trim_prefix("choose "), after_best_option)
+      or wording.from_best_option(rest).any(text => names.starts(text, wording.after_best_option))
     if is_on_root { return false }
   }
 
@@ -118,7 +113,7 @@ fn Sorting.part_of(self, line: Str) -> Part? {
 fn Sorting.opened_by(self, line: Line, names: Names) -> Part? {
   if @separator is none { return none }
   last = @last else :note
-  if line.text.strip_prefix("# Plan: ") is some(name) and last.stage >= Part.summary.stage {
+  if wording.after_plan_title_start(line.text) is some(name) and last.stage >= Part.summary.stage {
     rests = names.rests(name)
     return if rests.is_empty() or rests.has("") { none } else { :plan_title }
   }
@@ -147,7 +142,7 @@ fn Sorting.leave_out(edit self, line: Str, part: Part) {
 fn Sorting.keep(edit self, comment: Comment) {
   from comment
 
-  if comment.text == "#" { @separator = @kept.size }
+  if comment.text == wording.separator { @separator = @kept.size }
   @kept.push(comment)
 }
 
@@ -164,7 +159,8 @@ fn last_run_start(comments: [Comment]) -> Int {
 
 // Whether this is a lone # that has nothing under it to set apart.
 fn is_spare_separator(comments: [Comment], at: Int) -> Bool {
-  comments[at].text == "#" and (not is_joined(comments, at + 1) or comments[at + 1].text == "#")
+  comments[at].text == wording.separator
+    and (not is_joined(comments, at + 1) or comments[at + 1].text == wording.separator)
 }
 
 // Returns the place in the report that this line holds, if any, and whether the line is kept.

@@ -4,7 +4,7 @@
 import unicode
 import ./page { Comment }
 import ./sketch { Fork }
-import ./wording { Part }
+import ./wording { Part, links }
 
 pub type Names {
   known: Set<Text> = Set(),
@@ -23,8 +23,8 @@ fn Names.add(edit self, name: Str) {
 }
 
 fn Names.look_for_quotes(edit self, name: Str) {
-  if name.contains(": choose") { @quotes_pick = true }
-  if name.contains(". That's ") and name.contains(" more than") { @quotes_lead = true }
+  if wording.quotes_pick(name) { @quotes_pick = true }
+  if wording.quotes_lead(name) { @quotes_lead = true }
 }
 
 fn Names.add_tree(edit self, fork: Fork) {
@@ -41,20 +41,13 @@ fn Names.add_tree(edit self, fork: Fork) {
 pub fn Names.new(root: Fork, below: [Comment]) -> Names {
   var names = Names {}
   names.add_tree(root)
-  names.add("the rest of the tie")
+  names.add(wording.rest_of_tie)
   for comment in below {
     label = wording.row_label(comment.text) else continue
-    for step in label.split_text(" > ") { names.add(step.cut_text(" (branch ").0) }
+    for name in wording.names_in_label(label) { names.add(name) }
   }
 
   names
-}
-
-fn after_number(text: Str, before: Str, after: Str) -> Str? {
-  rest = try text.strip_prefix(before)
-  (digits, _) = unicode.split_prefix_where(rest, glyph => glyph is '0'..='9' | ',')
-  size = digits.trim_end_chars(",").size
-  if size == 0 { none } else { rest[size..].strip_prefix(after) }
 }
 
 fn goes_on_with_word(rest: Str) -> Bool {
@@ -69,23 +62,17 @@ pub fn Names.rests(self, text: Str) -> List<Str> {
     if text.slice(0, size) is some(start) and @known.has(start) { rests.push(text[size..]) }
   }
 
-  for (before, after) in [("branch ", ""), ("", " other"), ("", " others")] {
-    if after_number(text, before, after) is some(rest) { rests.push(rest) }
-  }
-
+  rests.append(wording.after_numbered_name(text))
   rests
     .filter(rest => not goes_on_with_word(rest))
-    .flat_map(rest => [rest, after_number(rest, " (branch ", ")") else rest])
-    .map(rest => rest.trim_start_chars("*"))
+    .flat_map(rest => [rest, wording.after_position(rest) else rest])
+    .map(rest => rest.trim_start_chars(wording.repeat_mark))
 }
 
 // Whether the text starts with a name, and goes on in one of these ways.
 pub fn Names.starts(self, text: Str, followed_by: [Str]) -> Bool {
   @rests(text).any(rest => followed_by.any(words => rest.starts_with(words)))
 }
-
-// What comes between the names of a list, or the steps of a label.
-const links: List<Text> = [", ", " and ", " > "]
 
 type Ending = names_alone | remark | no_known_name
 
@@ -116,8 +103,8 @@ fn Names.read_ending(self, text: Str, stops: [Str]) -> Ending {
 // A remark may say "choose" too, so a later one only counts if it could be a name's.
 fn Names.has_remark_on_pick(self, line: Str) -> Bool {
   var endings = List<Ending>(), rest = line
-  while rest.cut_text(": choose ").1 is some(picked) and (endings.is_empty() or @quotes_pick) {
-    endings.push(@read_ending(picked, [".", " (tied)."]))
+  while wording.from_picked_option(rest) is some(picked) and (endings.is_empty() or @quotes_pick) {
+    endings.push(@read_ending(picked, wording.pick_ends))
     rest = line[line.size - picked.size - 1..]
   }
 
@@ -130,5 +117,5 @@ pub fn Names.has_remark(self, line: Str) -> Bool {
   if Part.pick.matches(line) { return @has_remark_on_pick(line) }
   not @quotes_lead
     and wording.runners_up(line) is some(text)
-    and @read_ending(text, ["."]) is :remark
+    and @read_ending(text, [wording.full_stop]) is :remark
 }

@@ -1,5 +1,4 @@
-// Says in words what each decision comes to, and where it would flip. Every line is a comment, so
-// that the whole output can be read again, and wording.stet has to know its form.
+// Says what each decision comes to, and where it would flip. The words are wording.stet's.
 import unicode
 import ./figures
 import ./flips { Flip }
@@ -10,6 +9,7 @@ import ./plans { Plan }
 import ./results
 import ./rollback { Branch, Fork }
 import ./sketch { BranchId }
+import ./wording { separator }
 
 part risk
 
@@ -31,7 +31,7 @@ type Labeling {
 
 // A name may happen to look like a label, as "branch 2" does, so stars are added until it's new.
 fn Labeling.make_up(edit self, take label: Text) -> Text {
-  while @counts.get(label) == 1 or @made_up.has(label) { label += "*" }
+  while @counts.get(label) == 1 or @made_up.has(label) { label += wording.repeat_mark }
   @made_up.add(label)
   label
 }
@@ -42,16 +42,16 @@ fn Labeling.add_branches(edit self, fork: Fork, prefix: Str) {
   for branch in fork.branches { siblings.increment(branch.name) }
   for at, branch in fork.branches {
     label = if branch.name.is_empty() {
-      @make_up("{prefix}branch {at + 1}")
+      @make_up(prefix + wording.unnamed_branch(at + 1))
     } else if @counts[branch.name] == 1 {
       branch.name
     } else if siblings[branch.name] == 1 {
       @make_up(prefix + branch.name)
     } else {
-      @make_up("{prefix}{branch.name} (branch {at + 1})")
+      @make_up(prefix + wording.with_position(branch.name, at + 1))
     }
 
-    if branch.to is :fork(next) { @add_branches(next, "{label} > ") }
+    if branch.to is :fork(next) { @add_branches(next, "{label}{wording.step_link}") }
     @labels[branch.id] = label
   }
 }
@@ -75,12 +75,8 @@ const most_names = 3
 // The drawing shows every value, so a long list is cut short.
 fn Report.names(self, branches: [BranchId]) -> Text {
   var names = branches.first_items(most_names).map(id => @labels[id])
-  if branches.size > most_names {
-    names.push((branches.size - most_names).with_noun("other", "others"))
-  }
-
-  last = names.pop() else panic("there's at least one branch to name")
-  if names.is_empty() { last } else { "{names.join(", ")} and {last}" }
+  if branches.size > most_names { names.push(wording.others(branches.size - most_names)) }
+  wording.list(names)
 }
 
 fn Report.amount(self, value: Fraction) -> Text { figures.rounded_amount(value, @currency) }
@@ -88,11 +84,10 @@ fn Report.amount(self, value: Fraction) -> Text { figures.rounded_amount(value, 
 fn Report.row(self, flip: Flip, favored: Str) -> List<Text> {
   distance = flip.point.sub(flip.now).abs()
   (now, point, size) = if flip.estimate is :probability {
-    points = figures.rounded_percent(distance)
     (
       figures.exact_probability(flip.now),
       figures.rounded_end(flip.point.mul(whole(100)), flip.now.mul(whole(100)), "") + "%",
-      if points == "1" { "1 point" } else { "{points} points" },
+      wording.points(figures.rounded_percent(distance)),
     )
   } else {
     (
@@ -102,26 +97,39 @@ fn Report.row(self, flip: Flip, favored: Str) -> List<Text> {
     )
   }
 
-  way = if flip.direction is :rise { "up" } else { "down" }
-  move = if distance.is_zero() { "any {flip.direction.name}" } else { "{way} {size}" }
-  ["{flip.estimate.name} of {@labels[flip.branch]}", now, point, move, favored]
+  move = if distance.is_zero() {
+    wording.any_move(flip.direction)
+  } else {
+    wording.move_by(size, flip.direction)
+  }
+
+  [wording.estimate_of(flip.estimate, @labels[flip.branch]), now, point, move, favored]
 }
 
+fn Report.add_paragraph(edit self, take first_line: Text) {
+  @lines.push(separator)
+  @lines.push(first_line)
+}
+
+fn heading_row(cells: [Str]) -> List<Text> { cells.map(cell => Text(cell)) }
+
 fn Report.add_table(edit self, rows: [List<Text>], alignments: [unicode.Align]) {
-  @lines.push("")
-  for line in unicode.format_table(rows, alignments).lines() { @lines.push("  {line}") }
+  @lines.push(separator)
+  for line in unicode.format_table(rows, alignments).lines() {
+    @lines.push(wording.table_row(line))
+  }
 }
 
 // The table always has a row, since each option leads to some payoff that could rise.
 fn Report.add_flips(edit self, decision: Fork, best: [BranchId], runners_up: [BranchId]) {
   found = flips.find(decision)
-  var rows: List<List<Text>> = [["Estimate", "Now", "Flips at", "Move", "In favor of"]]
+  var rows: List<List<Text>> = [heading_row(wording.flip_heading)]
   for flip in found {
     favored = match flip.favored {
       :option(id) | :leader_of_tie(id) => @labels[id]
       :runners_up => @names(runners_up)
       :rest_of_tie(id) if best is [a, b] => @labels[if a == id { b } else { a }]
-      :rest_of_tie(_) => "the rest of the tie"
+      :rest_of_tie(_) => wording.rest_of_tie
     }
 
     rows.push(@row(flip, favored))
@@ -138,25 +146,20 @@ fn Report.add_decision(edit self, decision: Fork, title: Str) {
   runners_up =
     decision.branches.filter(option => option.value == runner_up).map(option => option.id)
   verdict = if best.size > 1 {
-    "{@names(best)} are tied, at {value}."
+    wording.tie(title, @names(best), value)
   } else if runner_up is some(second) {
-    "choose {@names(best)}, worth {value}. That's {@amount(decision.value.sub(second))} more than {@names(runners_up)}."
+    lead = @amount(decision.value.sub(second))
+    wording.choice(title, @names(best), value, lead, @names(runners_up))
   } else {
-    "{@names(best)} is the only option, worth {value}."
+    wording.only_option(title, @names(best), value)
   }
 
-  @lines.push("")
-  @lines.push("{title}: {verdict}")
+  @add_paragraph(verdict)
   if decision.branches.size > 1 { @add_flips(decision, best, runners_up) }
 }
 
-pub fn root_title(name: Str) -> Text {
-  if name.is_empty() { "At the start" } else { name }
-}
-
 fn Report.title_after(self, branch: Branch, next: Fork) -> Text {
-  after = @labels[branch.id]
-  if next.name.is_empty() { "After {after}" } else { "{next.name}, after {after}" }
+  wording.later_title(next.name, @labels[branch.id])
 }
 
 fn Report.add_later_decisions(edit self, fork: Fork) {
@@ -170,22 +173,16 @@ fn Report.add_later_decisions(edit self, fork: Fork) {
 pub fn of(root: Fork, currency: Str, risk: Risk = :left_out) -> Text {
   var report = Report { labels: label_branches(root), currency }
   noted = notes.find(root)
-  if not noted.is_empty() { report.lines.append([""] + noted) }
+  if not noted.is_empty() { report.lines.append([separator] + noted) }
 
-  title = root_title(root.name)
+  title = wording.root_title(root.name)
   match root.kind {
     :choice => report.add_decision(root, title)
-    :chance => report.lines.append(["", "{title}: worth {report.amount(root.value)} on average."])
+    :chance => report.add_paragraph(wording.average(title, report.amount(root.value)))
   }
 
   report.add_later_decisions(root)
-  if report.moves_probability {
-    report.lines.append([
-      "",
-      "When a probability moves, the others of its event keep their proportions.",
-    ])
-  }
-
+  if report.moves_probability { report.add_paragraph(wording.proportions) }
   if risk is not :left_out { report.add_risk(root, risk) }
-  report.lines[1..].map(line => "# {line}".trim_end() + "\n").join("")
+  report.lines[1..].map(line => line.trim_end() + "\n").join("")
 }

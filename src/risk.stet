@@ -8,8 +8,7 @@ fn percent(chance: Fraction) -> Text { figures.rounded_percent(chance) + "%" }
 // Adds a line for this fork if it's a square, and for each later square that the plan reaches.
 fn Report.add_picks(edit self, fork: Fork, plan: Plan, title: Str) {
   if plan is :pick(at, is_tied, _) {
-    mark = if is_tied { " (tied)" } else { "" }
-    @lines.push("  {title}: choose {@labels[fork.branches[at].id]}{mark}.")
+    @lines.push(wording.pick(title, @labels[fork.branches[at].id], is_tied))
   }
 
   @add_later_picks(fork, plan)
@@ -28,7 +27,7 @@ fn Report.add_picks_after(edit self, branch: Branch, plan: Plan) {
 }
 
 fn Report.add_results(edit self, prospect: Prospect) {
-  var rows: List<List<Text>> = [["Result", "Chance", "This or worse", "Ends at"]]
+  var rows: List<List<Text>> = [heading_row(wording.result_heading)]
   var this_or_worse = whole(0)
   for possible in prospect.results {
     this_or_worse = this_or_worse.add(possible.chance)
@@ -56,7 +55,7 @@ fn Report.summary(self, name: Str, prospect: Prospect) -> List<Text> {
 
 fn Report.best_plans(self, root: Fork) -> List<NamedPlan> {
   if root.kind is :chance {
-    return [NamedPlan { name: "Best plan", prospect: planner.best(root) }]
+    return [NamedPlan { name: wording.best_plan_name, prospect: planner.best(root) }]
   }
 
   var found = List<NamedPlan>()
@@ -69,29 +68,29 @@ fn Report.best_plans(self, root: Fork) -> List<NamedPlan> {
 }
 
 fn Report.add_risk(edit self, root: Fork, risk: Risk) {
-  var shown = @best_plans(root), closing = List<Text>()
+  var shown = @best_plans(root), closing: Text? = none
   if risk is :with_limit(max_loss) {
     limit = figures.exact_amount(max_loss, @currency)
     match planner.best_within(root, max_loss) {
-      some(prospect) => shown.push(NamedPlan { name: "Within {limit}", prospect })
-      none => closing = ["", "No plan keeps the loss within {limit}."]
+      some(prospect) => shown.push(NamedPlan { name: wording.limited_plan_name(limit), prospect })
+      none => closing = wording.no_plan(limit)
     }
   }
 
-  var rows: List<List<Text>> = [["Plan", "Worth", "Worst", "Best", "Chance of a loss"]]
+  var rows: List<List<Text>> = [heading_row(wording.summary_heading)]
   for named in shown { rows.push(@summary(named.name, named.prospect)) }
-  @lines.append(["", "Risk, after all costs:"])
+  @add_paragraph(wording.risk_title)
   @add_table(rows, [:left, :right, :right, :right, :right])
   for named in shown {
-    @lines.append(["", "Plan: {named.name}"])
+    @add_paragraph(wording.plan_title(named.name))
     if named.is_for_option {
       @add_later_picks(root, named.prospect.plan)
     } else {
-      @add_picks(root, named.prospect.plan, root_title(root.name))
+      @add_picks(root, named.prospect.plan, wording.root_title(root.name))
     }
 
     @add_results(named.prospect)
   }
 
-  @lines.append(closing)
+  if closing is some(line) { @add_paragraph(line) }
 }
