@@ -189,3 +189,29 @@ test "a table that's saved with the next tree's verdict is kept with it" {
   (_, saved) = redrawn(next_tree)
   expect kept(redrawn(each(venue, demo)).0, saved, has_next_tree: true) == saved
 }
+
+// Returns the fate of each line below a redrawn [Food], which has [Drink] after it.
+fn fates_of(below: [Str]) -> List<Fate> {
+  trees = reader.read_trees("{redrawn(next_tree).0}\n\n[Drink]-- Tea -- 1")
+  text = below.join("\n")
+  fates(old_lines.read(page.comments(text), trees[0].root, trees.get(1)))
+}
+
+test "each line that's kept has its reason" {
+  food = "# Food: choose Dinner, worth 6. That's 2 more than Buffet."
+  drink = "# Drink: Tea is the only option, worth 1."
+  row = "#   payoff of Dinner  6  4  down 2  Buffet"
+  expect fates_of(["# Mine", food, drink, "{row} (firm)", "# Mine", row]) == [
+    :kept(:before_verdict),
+    :left_out(:first_verdict),
+    :kept(:next_verdict_in_report),
+    :kept(:remark),
+    :kept(:out_of_place),
+    :left_out(:flip),
+  ]
+  expect fates_of(["{food} Agreed.", "#", "#   Estimate  Now  Flips at  Move  In favor of"])
+    == [:kept_in_place_of(:first_verdict), :left_out(:flip_heading), :left_out(:flip_heading)]
+  expect fates_of([food, "", "# Mine", row])[1..] == [:kept(:above_next_tree); 2]
+  expect fates_of([drink, row]) == [:kept(:saved_with_next_verdict); 2]
+  expect fates_of([food, "", food, row, "", "# Mine"])[1..] == [:kept(:saved_report); 3]
+}
