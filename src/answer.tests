@@ -6,24 +6,11 @@ import ./by_hand
 import ./every_plan { Listed }
 import ./flips { Flip }
 import ./fraction { Fraction, whole }
-import ./helpers { any_tree, model_marks, model_probability, model_value, ratio }
+import ./helpers { any_tree, model_marks, model_probability, model_value, risks }
 import ./page { Page }
+import ./printed { between, cells, expect_number, next_line, report_lines, split_output }
 import ./sketch { BranchId }
 import ./trace
-
-// The text is the value, or has a ~ and is right to two places and to four digits.
-fn expect_number(text: Str, value: Fraction, currency: Str) {
-  shown = figures.parse(text.trim_prefix("~")) else panic("{text} isn't a number")
-  expect (shown.currency else "") == currency
-  expect text.starts_with("~") == (shown.value != value)
-  error = shown.value.sub(value).abs()
-  expect not ratio(1, 200).is_below(error)
-  expect not value.abs().mul(ratio(1, 2000)).is_below(error)
-}
-
-fn between(text: Str, prefix: Str, suffix: Str) -> Str {
-  text.strip_prefix(prefix)?.strip_suffix(suffix) else panic("{text} isn't {prefix}…{suffix}")
-}
 
 // What's printed for one branch: the last glyph of its line, and the text above it.
 type Printed { line: Char = ' ', above: Text = "" }
@@ -35,20 +22,20 @@ fn printed_branches(output: Str) -> Map<BranchId, Printed> {
   for row in 1..sheet.height() {
     for column in 0..sheet.width(row) {
       :branch(id, _) = tracing.use_at(row, column) else continue
-      edit printed = found.get_or_insert(id, Printed {})
-      printed.line = sheet.glyph(row, column)
-      printed.above += sheet.text(page.cell(row - 1, column))
+      edit shown = found.get_or_insert(id, Printed {})
+      shown.line = sheet.glyph(row, column)
+      shown.above += sheet.text(page.cell(row - 1, column))
     }
   }
 
   found
 }
 
-fn expect_drawing(fork: sketch.Fork, printed: Map<BranchId, Printed>, currency: Str) {
+fn expect_drawing(fork: sketch.Fork, shown: Map<BranchId, Printed>, currency: Str) {
   for at, branch in fork.branches {
     is_best = fork.kind is :choice and model_marks(fork)[at]
-    expect (printed[branch.id].line is '=' | '═') == is_best
-    (odds, some(worth)) = printed[branch.id].above.trim().cut_text("worth ") else panic("no value")
+    expect (shown[branch.id].line is '=' | '═') == is_best
+    (odds, some(worth)) = shown[branch.id].above.trim().cut_text("worth ") else panic("no value")
     expect_number(
       between(worth, "", if is_best { " (best)" } else { "" }),
       model_value(branch),
@@ -61,17 +48,17 @@ fn expect_drawing(fork: sketch.Fork, printed: Map<BranchId, Printed>, currency: 
       expect figures.parse(share)?.value == model_probability(fork, branch)
     }
 
-    if branch.to is :fork(next) { expect_drawing(next, printed, currency) }
+    if branch.to is :fork(next) { expect_drawing(next, shown, currency) }
   }
 }
 
 fn name(id: BranchId) -> Text { "B{id}" }
 
-fn name_branches(edit fork: sketch.Fork) {
+fn name_by_id(edit fork: sketch.Fork) {
   fork.name = ""
   for edit branch in fork.branches {
     branch.name = name(branch.id)
-    if edit branch.to is :fork(next) { name_branches(edit next) }
+    if edit branch.to is :fork(next) { name_by_id(edit next) }
   }
 }
 
@@ -120,10 +107,6 @@ fn favored_names(flip: Flip, decision: sketch.Fork) -> Text {
   }
 }
 
-fn cells(row: Str) -> List<Str> {
-  row.split_text("  ").map(cell => cell.trim()).filter(cell => cell != "")
-}
-
 fn expect_row(row: Str, flip: Flip, decision: sketch.Fork, currency: Str) {
   [estimate, now, point, move, favored] = cells(row) else panic("{row} doesn't have five cells")
   expect estimate == "{flip.estimate.name} of {name(flip.branch)}"
@@ -145,19 +128,6 @@ fn expect_row(row: Str, flip: Flip, decision: sketch.Fork, currency: Str) {
   unit = if not is_share { "" } else if distance == whole(1) { " point" } else { " points" }
   way = if flip.now.is_below(flip.point) { "up " } else { "down " }
   expect_number(between(move, way, unit), distance, sign)
-}
-
-fn report_lines(output: Str) -> Deque<Text> {
-  var lines = Deque<Text>()
-  for line in output.lines() {
-    if line.strip_prefix("# ") is some(words) { lines.push_back(words.trim()) }
-  }
-
-  lines
-}
-
-fn next_line(edit lines: Deque<Text>) -> Text {
-  lines.pop_front() else panic("the report is cut short")
 }
 
 // Takes the lines about this fork and those after it from the front of `lines`.
@@ -183,7 +153,7 @@ test "every value, mark and row that's printed is the one that was worked out" {
   set_time_limit(120s)
   seed = u32(each(0..600))
   var drawn = any_tree(seed, is_deep: seed % 4 == 0)
-  name_branches(edit drawn)
+  name_by_id(edit drawn)
   input = by_hand.drawing(drawn, seed + 1)
   currency = if input.has('$') { "$" } else { "" }
   found = of(input, if seed % 3 == 0 { :ascii } else { :box })
@@ -298,7 +268,7 @@ test "the risk section is the model's, changes nothing before it, and reads back
   set_time_limit(120s)
   seed = u32(each(0..1000))
   var drawn = any_tree(seed, is_deep: seed % 4 == 0)
-  name_branches(edit drawn)
+  name_by_id(edit drawn)
   input = by_hand.drawing(drawn, seed + 1)
   max_loss = if seed % 7 == 6 { none } else { some(Int(seed % 7)) }
   risk: Risk = if max_loss is some(limit) { :with_limit(whole(limit)) } else { :shown }
@@ -365,7 +335,7 @@ const name_parts: List<Text> = [
 ]
 
 // Each * is somewhere that a name can go.
-const name_places: List<Text> = [
+const any_name_places: List<Text> = [
   "      *\n[ ]+------------------------------ 1\n   +-- 2",
   "      * 30%\n( )+------------------------------ 1\n   +-- 2",
   "      30% *\n( )+------------------------------ 1\n   +-- 2",
@@ -383,7 +353,7 @@ test "whatever name is accepted, the output gives the same answer again" {
   set_time_limit(120s)
   var dice = random.new(u32(each(0..600))), written = ""
   for _ in 0..=dice.below(4) { written += name_parts[dice.below(name_parts.size)] }
-  drawing = each(name_places).replace("*", written)
+  drawing = each(any_name_places).replace("*", written)
   if of(drawing, :ascii).problems.is_empty() { expect_same_again(drawing) }
 }
 
@@ -439,7 +409,6 @@ test "each comment is printed once above its own tree, changes nothing else, and
   set_time_limit(120s)
   seed = u32(each(0..400))
   style: Style = if seed % 2 == 0 { :ascii } else { :box }
-  risks: List<Risk> = [:left_out, :shown, :with_limit(whole(1))]
   risk = risks[seed % 3]
   var dice = random.new(seed), input = "", expected = List<Text>(), rejections = 0
   for later_trees in reverse 0..1 + dice.below(3) {
@@ -560,11 +529,6 @@ fn revise(edit fork: sketch.Fork, edit dice: random.Rng) {
   }
 }
 
-fn split_output(output: Str) -> (Text, Text) {
-  (drawing, some(rest)) = output.cut_text("\n\n#") else panic("there's no report")
-  (drawing, "#{rest}")
-}
-
 fn with_comments(mine: Str, output: Str) -> Text {
   if mine.is_empty() { output } else { "{mine}\n{output}" }
 }
@@ -572,7 +536,6 @@ fn with_comments(mine: Str, output: Str) -> Text {
 test "just the lines that I've added to are copied from a report, whatever else I've changed" {
   set_time_limit(120s)
   seed = u32(each(0..500))
-  risks: List<Risk> = [:left_out, :shown, :with_limit(whole(1))]
   var dice = random.new(seed), drawn = any_tree(seed, is_deep: seed % 4 == 0)
   (_, written) = split_output(of(by_hand.drawing(drawn, seed), :box, risks[seed % 3]).output)
   (annotated, mine) = with_remarks(edit dice, written)
@@ -591,7 +554,6 @@ const root_names: List<Text> = ["", "Deal", "Deal 2", "Deal: Win", "Plan", "Afte
 test "a verdict that's moved to just above its tree stays there, and the rest of its report goes" {
   set_time_limit(120s)
   seed = u32(each(0..600))
-  risks: List<Risk> = [:left_out, :shown, :with_limit(whole(1))]
   risk = risks[seed % 3]
   var dice = random.new(seed), unused = copy root_names, input = "", expected = List<Text>()
   for _ in 0..2 + dice.below(3) {

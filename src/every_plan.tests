@@ -1,5 +1,5 @@
-// A slow model of plans, from the ticket's words. It lists every plan that a tree has, and compares
-// them whole, so it never works backward.
+// A slow model of plans, as README.md describes them. It lists every plan that a tree has, and
+// compares them whole, so it never works backward.
 import ./fraction { Fraction, whole }
 import ./helpers { model_probability }
 import ./sketch { Branch, BranchId, Fork }

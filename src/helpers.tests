@@ -1,6 +1,7 @@
 // Ways to build trees, and a slow model of their values, for the other modules' tests.
 import random
 import ./fraction { Fraction, whole }
+import ./report { Risk }
 import ./sketch { Branch, Fork, Kind, Node, Place }
 
 pub fn ratio(top: Int, bottom: Int) -> Fraction {
@@ -21,6 +22,9 @@ pub fn branch(
 pub fn fork(kind: Kind, take branches: List<Branch>, name: Str = "") -> Fork {
   Fork { kind, name, place: Place { line: 1, column: 1 }, branches }
 }
+
+// Each thing that the options can ask for at the end of a report.
+pub const risks: List<Risk> = [:left_out, :shown, :with_limit(whole(1))]
 
 const names: List<Text> = ["", "Win", "Win", "Bid $5 (low)", "Plan 2", "契約 - café"]
 

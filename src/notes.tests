@@ -3,6 +3,7 @@ import random
 import ./answer
 import ./by_hand
 import ./helpers { any_tree }
+import ./printed { split_output }
 import ./sketch
 
 fn amount_line(name: Str) -> Text {
@@ -26,7 +27,7 @@ fn noted(drawing: Str) -> List<Text> {
 }
 
 // Each * is a name that's on, above or at the end of a branch, which is the last row.
-const name_places: List<Text> = [
+const branch_name_places: List<Text> = [
   "[ ]-- *  -- 1",
   "   ?\n( )-- *  -- 1",
   "    *\n[ ]------ 1",
@@ -36,7 +37,7 @@ const name_places: List<Text> = [
 ]
 
 // Each * is a word, with what may be around it.
-const surroundings: List<Text> = [
+const around_one_word: List<Text> = [
   "Go *",
   "* go",
   "Go * now",
@@ -59,7 +60,7 @@ const surroundings: List<Text> = [
 ]
 
 fn expect_amount_noted(name: Str) {
-  drawing = each(name_places).replace("*", name)
+  drawing = each(branch_name_places).replace("*", name)
   expect noted(drawing) == [amount_line(name)]
   expect noted("{drawing}\n    {each(0, 7)}") == []
 }
@@ -82,13 +83,14 @@ test "a currency sign and a digit are an amount wherever they are in a name" {
 test "a number with k, M or B is an amount whatever is around it" {
   set_time_limit(120s)
   number = each("20k", "20K", "1.5M", "2m", ".5B", "1,200b", "1,5M", "-20k", "−20k", "２０k")
-  expect_amount_noted(each(surroundings).replace("*", number))
+  expect_amount_noted(each(around_one_word).replace("*", number))
 }
 
 test "no other word is an amount" {
   set_time_limit(120s)
   word = each("20,000", "50", "2.5", "B2B", "20kg", "500m²", "Q4M", "k", "$", "€uro")
-  expect noted(each(name_places).replace("*", each(surroundings).replace("*", word))) == []
+  expect noted(each(branch_name_places).replace("*", each(around_one_word).replace("*", word)))
+    == []
 }
 
 expect noted(each("[Acme $2M]-- 1", "Acme 2M ( )-- 1")) == []
@@ -114,7 +116,7 @@ test "a percentage, a fraction or a decimal from 0 to 1 is noted in an option's 
     "½",
     "５０％",
   )
-  name = each(surroundings).replace("*", number)
+  name = each(around_one_word).replace("*", number)
   drawing = each(option_places).replace("*", name)
   expect noted(drawing + each("", "\n    7")) == [probability_line(name)]
 }
@@ -144,7 +146,7 @@ test "no other word is a probability" {
     "$-0.50",
     "0.50€",
   )
-  drawing = each(option_places).replace("*", each(surroundings).replace("*", word))
+  drawing = each(option_places).replace("*", each(around_one_word).replace("*", word))
   expect noted("{drawing}\n    0") == []
 }
 
@@ -170,7 +172,7 @@ fn pick_name(edit dice: random.Rng, after: sketch.Kind) -> Text {
 }
 
 // Gives out names at random, and adds the note that each one calls for.
-fn name_branches(edit fork: sketch.Fork, edit dice: random.Rng, edit expected: List<Text>) {
+fn name_at_random(edit fork: sketch.Fork, edit dice: random.Rng, edit expected: List<Text>) {
   for edit branch in fork.branches {
     branch.name = pick_name(edit dice, after: fork.kind)
     if branch.cost is none and amounts.has(branch.name) {
@@ -185,7 +187,7 @@ fn name_branches(edit fork: sketch.Fork, edit dice: random.Rng, edit expected: L
         expected.push_unique(amount_line(next.name))
       }
 
-      name_branches(edit next, edit dice, edit expected)
+      name_at_random(edit next, edit dice, edit expected)
     }
   }
 }
@@ -206,10 +208,10 @@ test "a report opens with each note that its tree calls for, in order, and nothi
   var drawn = any_tree(seed, is_deep: seed % 4 == 0), dice = random.new(seed)
   var expected = List<Text>()
   drawn.name = pick_name(edit dice, after: :choice)
-  name_branches(edit drawn, edit dice, edit expected)
+  name_at_random(edit drawn, edit dice, edit expected)
   input = by_hand.drawing(drawn, seed + 1)
 
-  (drawing, some(report)) = output_of(input).cut_text("\n\n") else panic("there's no report")
+  (drawing, report) = split_output(output_of(input))
   opening = if expected.is_empty() { "" } else { "{expected.join("\n")}\n#\n" }
   expect report.starts_with(opening)
   expect without_figures("{drawing}\n\n{report[opening.size..]}")
@@ -244,7 +246,7 @@ fn any_wording(seed: u32) -> (Text, Bool) {
 test "a name with the word cost and a digit is refused or noted, in any order and with any words" {
   set_time_limit(120s)
   (name, names_a_cost) = any_wording(u32(each(0..400)))
-  drawing = each(name_places).replace("*", name)
+  drawing = each(branch_name_places).replace("*", name)
   expect noted("{drawing}\n    0") == []
 
   problems = answer.of(drawing, :box).problems

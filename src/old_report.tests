@@ -1,5 +1,6 @@
 import ./answer
 import ./fraction { whole }
+import ./printed { split_output }
 import ./reader
 
 const venue = """
@@ -15,9 +16,7 @@ const demo = "(Demo)-- Signs -- $50k"
 
 // Returns the drawing and the report, which has every section.
 fn redrawn(sketch: Str) -> (Text, Text) {
-  output = answer.of(sketch, :ascii, :with_limit(whole(0))).output
-  (drawing, some(rest)) = output.cut_text("\n\n#") else panic("there's no report")
-  (drawing, "#{rest}")
+  split_output(answer.of(sketch, :ascii, :with_limit(whole(0))).output)
 }
 
 fn kept(drawing: Str, below: Str, has_next_tree: Bool = false) -> Text {

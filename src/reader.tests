@@ -1,5 +1,6 @@
 import ./by_hand
 import ./helpers { any_tree }
+import ./refusals { name_or_cost, name_or_probability }
 
 fn outline(fork: sketch.Fork) -> Text {
   branches = fork.branches.map(branch => {
@@ -93,11 +94,11 @@ fn with_sibling(above: Str, line: Str) -> Text {
 }
 
 test "a probability that's been taken for a name is never filled in" {
-  doubt = "this could be a name or a probability: put the probability, or a ?, above the line"
   expect with_sibling("", each(" Lose 50% --", " Lose 0.5 --", " (1/2) lose --", " p=0.5 --"))
-    == "5:8: {doubt}"
-  expect with_sibling(each("Lose 150%", "Lose:50%", "Lose -0.5"), "------") == "4:7: {doubt}"
-  expect with_sibling("", each("-(Lose 50%)--", "-[Lose 50%]--")) == "5:8: {doubt}"
+    == "5:8: {name_or_probability}"
+  expect with_sibling(each("Lose 150%", "Lose:50%", "Lose -0.5"), "------")
+    == "4:7: {name_or_probability}"
+  expect with_sibling("", each("-(Lose 50%)--", "-[Lose 50%]--")) == "5:8: {name_or_probability}"
 }
 
 test "a name may have a percentage in it, once the probability is beyond doubt" {
@@ -107,9 +108,9 @@ test "a name may have a percentage in it, once the probability is beyond doubt" 
 }
 
 test "a cost that's been taken for a name is never left uncharged" {
-  doubt = "this could be a name or a cost: put the cost, or a 0, below the line"
-  expect described("[ ]+-- cost $20k -- $30k\n   +-- Pass -- $15k") == "1:8: {doubt}"
-  expect described("      30% cost $5k\n( )+------- $30k\n   +------- $15k") == "1:7: {doubt}"
+  expect described("[ ]+-- cost $20k -- $30k\n   +-- Pass -- $15k") == "1:8: {name_or_cost}"
+  expect described("      30% cost $5k\n( )+------- $30k\n   +------- $15k")
+    == "1:7: {name_or_cost}"
 }
 
 test "an amount with a space in it is never the probability of the branch below" {
@@ -125,8 +126,7 @@ test "a ? in the place of a cost is never dropped" {
 }
 
 test "a probability that a word processor has turned into ½ is never overruled" {
-  expect with_sibling(each("Lose ½", "Lose 1 in 2"), "------------")
-    == "4:7: this could be a name or a probability: put the probability, or a ?, above the line"
+  expect with_sibling(each("Lose ½", "Lose 1 in 2"), "------------") == "4:7: {name_or_probability}"
   expect described("[ ]+------- 1000\n   |  ５００\n   +------- 600")
     .starts_with("2:7: expected one figure")
 }
@@ -167,7 +167,7 @@ fn with_glyph(row: Int, column: Int, glyph: Str) -> Text {
   lines.join("\n")
 }
 
-fn sample_trees(text: Str) -> List<sketch.Tree>? {
+fn trees_if_readable(text: Str) -> List<sketch.Tree>? {
   read_trees(text) catch _ { none }
 }
 
@@ -176,7 +176,7 @@ test "a digit that's added anywhere shows in the tree, or is reported" {
   for row, line in (sample + "\n\n").lines() {
     for column, glyph in line.pad_end(60).bytes {
       if glyph == ' ' {
-        expect sample_trees(with_glyph(row, column, "3")) != original
+        expect trees_if_readable(with_glyph(row, column, "3")) != original
       }
     }
   }
@@ -188,7 +188,7 @@ test "any mark that's written below a branch shows in the tree, or is reported" 
   (slot, unused) = each(("X", "Y"), ("Y", "X"))
   original = read_trees(drawing.replace("X", " ").replace("Y", " "))
   mark = Char(u8(each(33..127)))
-  expect sample_trees(drawing.replace(unused, " ").replace(slot, "{mark}")) != original
+  expect trees_if_readable(drawing.replace(unused, " ").replace(slot, "{mark}")) != original
 }
 
 test "a gap in a line never makes a different tree" {
@@ -198,7 +198,7 @@ test "a gap in a line never makes a different tree" {
     for column, glyph in line.bytes {
       if glyph is not '-' | '|' | '+' or line[column..].starts_with("-9") { continue }
       damaged = with_glyph(row, column, " ")
-      if sample_trees(damaged) is not none { expect described(damaged) == original }
+      if trees_if_readable(damaged) is not none { expect described(damaged) == original }
     }
   }
 }
@@ -248,7 +248,7 @@ fn tree_and_branch(seed: u32) -> (sketch.Fork, sketch.Branch) {
 
 // Draws the tree by hand and reads it. Returns none if it's reported.
 fn read_back(drawn: sketch.Fork, seed: u32) -> sketch.Fork? {
-  var trees = try sample_trees(by_hand.drawing(drawn, seed))
+  var trees = try trees_if_readable(by_hand.drawing(drawn, seed))
   expect trees.size == 1
   forget_places(edit trees[0].root)
   trees[0].root
@@ -315,12 +315,12 @@ test "a probability that can't be read is reported, wherever it is, and never fi
   }
 
   drawing = by_hand.drawing(drawn, seed).replace("?", " ")
-  expect sample_trees(drawing) is none
+  expect trees_if_readable(drawing) is none
 }
 
 test "a number in any script is never the name of the branch below it" {
   number = each("５００", "٥٠٠", "५००", "½", "fee ５", "fee ¾")
-  expect sample_trees("[ ]+--------- 1000\n   |  {number}\n   +--------- 600") is none
+  expect trees_if_readable("[ ]+--------- 1000\n   |  {number}\n   +--------- 600") is none
 }
 
 expect described("[ ]+--------- 1\n   |  CO₂ per m²\n   +--------- 2") == "[:1 CO₂ per m²:2]"
@@ -342,7 +342,7 @@ test "wherever a second tree is put, the first keeps all that was drawn for it" 
 
   both = rows.join("\n")
   is_apart = top == 0 or top > 6
-  if is_apart or sample_trees(both) is not none {
+  if is_apart or trees_if_readable(both) is not none {
     expect described(both).contains(described(first)) and described(both).contains("[:3 :4]")
   }
 }
@@ -353,12 +353,12 @@ test "any figure to the left of a root is reported, and any words there are its 
   (figure, is_name) =
     each(("$20k", false), ("500", false), ("(30%)", false), ("cost 5", false), ("Q3 2027", true))
   title = "{before}{figure}{after}"
-  found = sample_trees("{title}{tree}{" ".repeat(title.size + 3)}+-- 2")
+  found = trees_if_readable("{title}{tree}{" ".repeat(title.size + 3)}+-- 2")
   expect (found is not none) == is_name
 }
 
 // Each * is some words in a name, with what may be around them.
-const surroundings: List<Text> = [
+const around_several_words: List<Text> = [
   "*", "Flood *", "* flood", "A *-year flood", "Flood (*)", "Flood [*]", "Flood, *.", "Flood ~*?",
   "Flood \"*\"", "Flood */year",
 ]
@@ -367,10 +367,9 @@ const long_line = "-".repeat(70)
 
 // The name might hold a probability, so it's refused until one, or a ?, is written beside it.
 fn expect_in_doubt(name: Str) {
-  doubt = "this could be a name or a probability: put the probability, or a ?, above the line"
-  expect with_sibling(name, long_line) == "4:7: {doubt}"
-  expect with_sibling("", " {name}  --") == "5:8: {doubt}"
-  expect with_sibling("", "-({name})--") == "5:8: {doubt}"
+  expect with_sibling(name, long_line) == "4:7: {name_or_probability}"
+  expect with_sibling("", " {name}  --") == "5:8: {name_or_probability}"
+  expect with_sibling("", "-({name})--") == "5:8: {name_or_probability}"
   expect with_sibling("?  {name}", long_line) == "(Win@30%:1 {name}:0)"
   expect with_sibling("{name}  {each("70%", "0.7")}", long_line) == "(Win@30%:1 {name}@70%:0)"
   expect with_sibling("70% {name}", long_line) == "(Win@30%:1 {name}@70%:0)"
@@ -380,7 +379,7 @@ test "a number of percent in words is part of a name, whatever the number, and i
   set_time_limit(120s)
   number = each("5", "0.5", ".25", "1.0", "0.0", "1/4", "12 1/2", "p=0.5", "(0.5)")
   sign = each("percent", "PERCENT", "per cent", "Per Cent", "per-cent", "pct", "Pct", "％")
-  expect_in_doubt("No " + each(surroundings).replace("*", "{number} {sign}"))
+  expect_in_doubt("No " + each(around_several_words).replace("*", "{number} {sign}"))
 }
 
 test "a word that only starts like percent leaves the number before it a probability" {
@@ -433,7 +432,12 @@ test "odds are never overruled or misread, if their numbers make a fraction from
   set_time_limit(120s)
   ((top, above), (bottom, below)) = (each(odds_numbers), each(odds_numbers))
   at = each(0..odds_forms.size)
-  name = odds_name(odds_forms[at], top, bottom, surroundings[(at + above) % surroundings.size])
+  name = odds_name(
+    odds_forms[at],
+    top,
+    bottom,
+    around_several_words[(at + above) % around_several_words.size],
+  )
   if 0 < below and above <= below {
     expect_in_doubt(name)
   } else if above > 10 and below > 10 and not odds_forms[at].has('/') {
@@ -443,7 +447,7 @@ test "odds are never overruled or misread, if their numbers make a fraction from
 
 test "odds are noticed whatever is around them, and may start with the word one" {
   set_time_limit(120s)
-  (form, around) = (each(odds_forms), each(surroundings))
+  (form, around) = (each(odds_forms), each(around_several_words))
   top = if form.has(':') { "1" } else { each("1", "p=1", "one", "One") }
   expect_in_doubt(odds_name(form, top, each("100", "10k"), around))
 }

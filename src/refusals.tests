@@ -1,3 +1,8 @@
+pub const name_or_probability =
+  "this could be a name or a probability: put the probability, or a ?, above the line"
+
+pub const name_or_cost = "this could be a name or a cost: put the cost, or a 0, below the line"
+
 test "a name that might hold a probability is refused" {
   expect is_refused_for_probability(
     each("Lose 50%", "Lose(50 %)", "Lose 150%", "Lose 50 Percent", "Lose:.5")

@@ -1,4 +1,5 @@
 import ./helpers { any_tree }
+import ./printed { cells }
 import ./reader
 import ./sketch
 
@@ -7,14 +8,7 @@ fn reported(drawing: Str) -> List<Text> {
   tree = reader.read_trees(drawing)[0]
   lines = of(rollback.work_back(tree.root), tree.currency).lines()
   expect lines.all(line => line == "#" or line.starts_with("# "))
-  lines
-    .filter(line => line != "#")
-    .map(
-      line => line[2..].split_text("  ")
-        .map(part => part.trim())
-        .filter(part => part != "")
-        .join(" | ")
-    )
+  lines.filter(line => line != "#").map(line => cells(line[2..]).join(" | "))
 }
 
 const heading = "Estimate | Now | Flips at | Move | In favor of"

@@ -1,13 +1,12 @@
 // Whole runs of the command, on names with figures that are refused.
 import server/scenarios { CommandResult, run_command }
 import /src/main { expect_answer, refusal, with_tool }
+import /src/refusals { name_or_cost, name_or_probability }
 
 test "an amount that's called a cost is refused, and not just noted" with scenarios {
   with_tool(() => {
-    expect run_command("--ascii", input: called_a_cost) == refusal(
-      1,
-      "line 1, column 9: this could be a name or a cost: put the cost, or a 0, below the line",
-    )
+    expect run_command("--ascii", input: called_a_cost)
+      == refusal(1, "line 1, column 9: {name_or_cost}")
   })
 }
 
@@ -16,9 +15,6 @@ const called_a_cost = """
   [ ]-+
       +-- Pass ------------ $0
   """
-
-const name_or_probability =
-  "this could be a name or a probability: put the probability, or a ?, above the line"
 
 test "half a percent that's written in words is refused, and isn't 50%" with scenarios {
   with_tool(() => {
