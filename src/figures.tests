@@ -1,4 +1,5 @@
 import ./helpers { ratio }
+import ./printed { expect_number }
 
 expect parse("30%") == Figure { value: ratio(3, 10), form: :share }
 expect parse("1/3") == Figure { value: ratio(1, 3), form: :share }
@@ -41,3 +42,11 @@ test "an exact probability reads back as itself" (part: u32, rest: u32) {
 
 // A point never groups thousands.
 expect parse("€50.000")?.value == whole(50)
+
+test "any amount is printed exactly, or else marked and rounded to the nearest" (
+  top: Int,
+  bottom: u64,
+) {
+  value = whole(top).div(of_integer(big.Nat.from_u64(bottom).to_integer())) else return
+  expect_number(rounded_amount(value, "$"), value, "$")
+}

@@ -2,7 +2,7 @@
 import random
 import ./fraction { Fraction, whole }
 import ./report { Risk }
-import ./sketch { Branch, Fork, Kind, Node, Place }
+import ./sketch { Branch, BranchId, Fork, Kind, Node, Place }
 
 pub fn ratio(top: Int, bottom: Int) -> Fraction {
   whole(top).div(whole(bottom)) else panic("a test divided by 0")
@@ -139,3 +139,14 @@ pub fn model_marks(decision: Fork) -> List<Bool> {
   values = decision.branches.map(option => model_value(option))
   values.map(value => not values.any(other => value.is_below(other)))
 }
+
+// Gives each branch a name that shows its id, so that a test can tell which one a report means.
+pub fn name_by_id(edit from: Fork) {
+  from.name = ""
+  for edit taken in from.branches {
+    taken.name = name_of(taken.id)
+    if edit taken.to is :fork(next) { name_by_id(edit next) }
+  }
+}
+
+pub fn name_of(id: BranchId) -> Text { "B{id}" }

@@ -11,7 +11,7 @@ fn reported(drawing: Str) -> List<Text> {
   lines.filter(line => line != "#").map(line => cells(line[2..]).join(" | "))
 }
 
-const heading = "Estimate | Now | Flips at | Move | In favor of"
+const flip_columns = "Estimate | Now | Flips at | Move | In favor of"
 
 test "a later choice puts a floor under an option, and has its own flips" {
   drawing = """
@@ -24,11 +24,11 @@ test "a later choice puts a floor under an option, and has its own flips" {
 
   expect reported(drawing) == [
     "At the start: choose Go, worth 25. That's 15 more than Stay.",
-    heading,
+    flip_columns,
     "payoff of Stay | 10 | 25 | up 15 | Stay",
     "cost of Go | 5 | 20 | up 15 | Stay",
     "Size, after Go: choose Big, worth 30. That's 5 more than Small.",
-    heading,
+    flip_columns,
     "cost of Big | 20 | 25 | up 5 | Small",
     "payoff of Big | 50 | 45 | down 5 | Small",
     "payoff of Small | 25 | 30 | up 5 | Small",
@@ -38,7 +38,7 @@ test "a later choice puts a floor under an option, and has its own flips" {
 test "any move breaks a tie, and a third option has to catch up" {
   expect reported("[ ]+-- A -- 5\n   +-- B -- 3\n   +-- C -- 5") == [
     "At the start: A and C are tied, at 5.",
-    heading,
+    flip_columns,
     "payoff of A | 5 | 5 | any rise | A",
     "payoff of A | 5 | 5 | any fall | C",
     "payoff of B | 3 | 5 | up 2 | B",
