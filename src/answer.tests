@@ -1,14 +1,11 @@
 // These tests go from a hand-drawn tree to the printed text, and compare every number and mark in
 // it with the slow model, and every row of its tables with the proved flips.
-import random
 import ./by_hand
 import ./flips { Flip }
 import ./fraction { Fraction, whole }
-import ./helpers {
-  any_tree, model_marks, model_probability, model_value, name_by_id, name_of, risks,
-}
+import ./helpers { any_tree, model_marks, model_probability, model_value, name_by_id, name_of }
 import ./page { Page }
-import ./printed { between, cells, expect_number, next_line, report_lines, split_output }
+import ./printed { between, cells, expect_number, next_line, report_lines }
 import ./sketch { BranchId }
 import ./trace
 
@@ -178,55 +175,6 @@ test "however close a choice is, each flip point is shown on its own side of the
   expect_report(reader.read_trees(input)[0].root, "At the start", edit lines, "")
 }
 
-fn expect_same_again(drawing: Str) {
-  first = of(drawing, each(Style.all))
-  expect first.problems.is_empty()
-  expect of(first.output, :ascii) == of(drawing, :ascii)
-
-  with_risk = of(drawing, :ascii, :with_limit(whole(0)))
-  expect of(with_risk.output, :ascii, :with_limit(whole(0))) == with_risk
-}
-
-test "the output can be run again when a name has a dash or brackets" {
-  expect_same_again(
-    each(
-      "      Win - 30%\n( )+------------ 100\n   +------------ 0",
-      "      (Win) 30%\n( )+------------ 100\n   +------------ 0",
-      "      (no bid)\n[ ]+------------ 100\n   +------------ 0",
-      "1) Launch ( )--- 100",
-      "      [☺]\u{fe0f}\n[ ]------------ 100",
-    )
-  )
-}
-
-const name_parts: List<Text> = [
-  "Win", "Win", "5", " ", " ", "-", "=", "_", "(", ")", "[", "]", "(a)", "[b]", "+", "<", "/", "?",
-  ".", "#", "契",
-]
-
-// Each * is somewhere that a name can go.
-const any_name_places: List<Text> = [
-  "      *\n[ ]+------------------------------ 1\n   +-- 2",
-  "      * 30%\n( )+------------------------------ 1\n   +-- 2",
-  "      30% *\n( )+------------------------------ 1\n   +-- 2",
-  "      * ( 30% )\n( )+------------------------------ 1\n   +-- 2",
-  "      30% $ *k\n( )+------------------------------ 1\n   +-- 2",
-  "[ ]-- * -- 1\n   5",
-  "[ ]-- *  -- 1\n   5",
-  "[ ]--(*)-- 1",
-  "[ ]--[*]-- 1",
-  "* ( )-- 1",
-  "* [ ]-- 1",
-]
-
-test "whatever name is accepted, the output gives the same answer again" {
-  set_time_limit(120s)
-  var dice = random.new(u32(each(0..600))), written = ""
-  for _ in 0..=dice.below(4) { written += name_parts[dice.below(name_parts.size)] }
-  drawing = each(any_name_places).replace("*", written)
-  if of(drawing, :ascii).problems.is_empty() { expect_same_again(drawing) }
-}
-
 test "a lead that's too small to show still decides the choice" {
   lines = of("[ ]+-- A -- 1000.0000001\n   +-- B -- 1000.0000002", :ascii).output.lines()
   expect lines.filter(line => line.contains("worth ~1,000")).map(line => line.contains("(best)"))
@@ -237,246 +185,4 @@ test "a lead that's too small to show still decides the choice" {
 test "a total that only rounds to 100% is rejected" {
   found = of("      33.3333333333333333333333%\n( )+------ 1\n   |  2/3\n   +------ 2", :ascii)
   expect found.output == "" and found.problems.size == 1
-}
-
-const rejected_tree = "( )+-- 1\n   +-- 2"
-
-// Half of these are lines of the tree's own report, which are the easiest to lose.
-fn any_comments(edit dice: random.Rng, drawing: Str) -> List<Text> {
-  plain: List<Text> = ["#", "## Again", "# cost $20k, or 30%", "# [ ]-- 9", "#\tworth 5 (best)"]
-  reported = of(drawing, :box, :shown).output.lines().filter(line => line.starts_with("#"))
-  var chosen = List<Text>()
-  for _ in 0..dice.below(5) {
-    if reported.is_empty() or dice.below(2) == 0 {
-      chosen.push(plain[dice.below(plain.size)])
-    } else {
-      chosen.push(reported[dice.below(reported.size)])
-    }
-  }
-
-  chosen
-}
-
-fn scattered(edit dice: random.Rng, lines: [Text]) -> Text {
-  var text = ""
-  for line in lines {
-    text += "{" ".repeat(dice.below(3))}{line}{"\t".repeat(dice.below(2))}\n"
-    text += "\n".repeat(dice.below(3))
-  }
-
-  text
-}
-
-test "each comment is printed once above its own tree, changes nothing else, and reads back" {
-  set_time_limit(120s)
-  seed = u32(each(0..400))
-  style: Style = if seed % 2 == 0 { :ascii } else { :box }
-  risk = risks[seed % 3]
-  var dice = random.new(seed), input = "", expected = List<Text>(), rejections = 0
-  for later_trees in reverse 0..1 + dice.below(3) {
-    is_rejected = dice.below(5) == 0
-    tree_seed = u32(dice.below(1000))
-    drawing = if is_rejected {
-      rejected_tree
-    } else {
-      by_hand.drawing(any_tree(tree_seed, is_deep: false), seed)
-    }
-
-    above = any_comments(edit dice, drawing)
-    below = if later_trees == 0 { any_comments(edit dice, drawing) } else { [] }
-    input += "{scattered(edit dice, above)}{drawing}\n\n{scattered(edit dice, below)}"
-    if is_rejected {
-      rejections += 1
-      continue
-    }
-
-    mine = above + below
-    opening = if mine.is_empty() { "" } else { "{mine.join("\n")}\n\n" }
-    expected.push(opening + of(drawing, style, risk).output)
-  }
-
-  found = of(input, style, risk)
-  expect found.output == expected.join("\n") and found.problems.size == rejections
-  for next_risk in risks {
-    expect of(found.output, style, next_risk).output == of(input, style, next_risk).output
-  }
-}
-
-const report_words: List<Text> = [
-  "Plan",
-  "Plan: A",
-  "Note",
-  "After A",
-  "A, after B",
-  "A: choose B.",
-  "Within 0",
-  "Best plan",
-  "worth 5 on average.",
-  "A: worth 5 on average.",
-  "A. That's 1 more than B",
-  "A are tied, at 1.",
-  "cost of A",
-  "Estimate",
-  "Result",
-  "up A",
-  "# A",
-  "A\u{d4e}  B",
-  "A \u{903} B",
-  "A $5, 10% off",
-]
-
-test "an old report is left out even if its names are like a report's own words" {
-  set_time_limit(120s)
-  (outer, inner) = (each(report_words), each(report_words))
-  gap = " ".repeat(page.text_width(outer) + 2)
-  drawing = "[{outer}]+-- {inner} --[{inner}]-- {outer} -- 1\n{gap}+-- Other -- 0\n"
-  expect_same_again("{drawing}\n# Mine\n{drawing}")
-}
-
-test "an old report is left out if a branch's name has joined up with the space beside it" {
-  (first, second) = (each("\u{903}A", "A\u{d4e}"), each("\u{903}B", "B\u{d4e}"))
-  expect_same_again("[ ]+-- {first}  -- 1\n   +-- {second}  -- 1\n   +-- C -- {each(0, 2)}")
-}
-
-const remarks: List<Text> = [
-  " Agreed in May.",
-  " ok",
-  "   <- quote runs out in June",
-  "\t(too much for us)",
-  ", which hurts",
-  " and we go bust.",
-  " Sam says: choose Win.",
-  " Agreed, after the audit.",
-  " Last year: worth 5 on average.",
-  "  1  2  3  4",
-]
-
-// Goes by how report.stet and risk.stet end their lines, and not by what wording.stet recognizes.
-fn ends_with_name(line: Str) -> Bool {
-  row = cells(line)
-  line.contains(": choose ")
-    or line.starts_with("# Plan: ")
-    or row.size > 4
-      and row[row.size - 1] is not "In favor of" | "Chance of a loss" | "Ends at"
-      and not line.ends_with("%")
-}
-
-// Adds a remark to some of the lines that end with a name, and returns those lines too.
-fn with_remarks(edit dice: random.Rng, written: Str) -> (Text, Text) {
-  var all = "", remarked = ""
-  one_in = 1 + dice.below(6)
-  for line in written.lines() {
-    all += line
-    if ends_with_name(line) and dice.below(one_in) == 0 {
-      remark = remarks[dice.below(remarks.size)]
-      all += remark
-      remarked += "{line}{remark}\n"
-    }
-
-    all += "\n"
-  }
-
-  (all, remarked)
-}
-
-// Changes the figures, and adds options and reorders them, so that most labels change too.
-fn revise(edit fork: sketch.Fork, edit dice: random.Rng) {
-  if fork.kind is :choice and dice.below(2) == 0 {
-    fork.branches.insert(0, helpers.branch(helpers.pays(9), name: fork.branches[0].name))
-  }
-
-  for edit branch in fork.branches {
-    branch.cost = whole(dice.below(9))
-    if edit branch.to is :fork(next) { revise(edit next, edit dice) }
-  }
-}
-
-fn with_comments(mine: Str, output: Str) -> Text {
-  if mine.is_empty() { output } else { "{mine}\n{output}" }
-}
-
-test "just the lines that I've added to are copied from a report, whatever else I've changed" {
-  set_time_limit(120s)
-  seed = u32(each(0..500))
-  var dice = random.new(seed), drawn = any_tree(seed, is_deep: seed % 4 == 0)
-  (_, written) = split_output(of(by_hand.drawing(drawn, seed), :box, risks[seed % 3]).output)
-  (annotated, mine) = with_remarks(edit dice, written)
-  if dice.below(2) == 0 { revise(edit drawn, edit dice) }
-
-  risk = risks[dice.below(3)]
-  fresh = of(by_hand.drawing(drawn, seed), :box, risk).output
-  expected = with_comments(mine, fresh)
-  expect of("{split_output(fresh).0}\n\n{annotated}", :box, risk).output == expected
-  expect of(expected, :box, risk).output == expected
-}
-
-// Some start like others, or like the title of a later square.
-const root_names: List<Text> = ["", "Deal", "Deal 2", "Deal: Win", "Plan", "After trial", "Note"]
-
-test "a verdict that's moved to just above its tree stays there, and the rest of its report goes" {
-  set_time_limit(120s)
-  seed = u32(each(0..600))
-  risk = risks[seed % 3]
-  var dice = random.new(seed), unused = copy root_names, input = "", expected = List<Text>()
-  for _ in 0..2 + dice.below(3) {
-    var drawn = any_tree(u32(dice.below(1000)), is_deep: false)
-    drawn.name = unused.remove(dice.below(unused.size))
-    fresh = of(by_hand.drawing(drawn, seed), :box, risk).output
-    (drawing, written) = split_output(fresh)
-    verdict = written.lines().first_where(line => line != "#" and not line.contains("only part of"))
-      else panic("there's no verdict")
-    is_moved = dice.below(4) > 0
-    saved = if is_moved {
-      verdict + ["", "", " Agreed.", " (May)"][dice.below(4)] + "\n"
-    } else {
-      ""
-    }
-
-    mine = ["", "# Before\n"][dice.below(2)] + saved + ["", "# After\n"][dice.below(2)]
-
-    // A # that's directly above a comment of mine could be mine too.
-    gap = "\n".repeat(if input.ends_with("#\n") { 1 } else { dice.below(3) })
-    input += "{gap}{mine}{"\n".repeat(dice.below(2))}{drawing}\n\n"
-    input += if is_moved { written.replace_first("{verdict}\n", "") } else { written }
-    expected.push(with_comments(mine, fresh))
-  }
-
-  output = expected.join("\n")
-  expect of(input, :box, risk).output == output
-  expect of(output, :box, risk).output == output
-}
-
-test "a tree's own verdicts are left out, even if they could have the next tree's name" {
-  first = each(
-    "[Deal]+-- Win --[ ]-- Go -- 2\n      +-- Lose --[Price]-- Go -- 1",
-    "[Deal]-- Win: big -- 2",
-    "[Deal]+-- Win: big -- 2\n      +-- Lose -- 1",
-    "[Deal: Win]-- Go -- 2",
-    "[ ]-- Go -- 2",
-  )
-  name = each("", "Deal", "Deal: Win", "Deal: choose Win", "After Win", "Price, after Lose")
-  expect_same_again("{first}\n\n[{name}]-- Go -- 3")
-}
-
-test "a line of a report that's given a second # is kept, wherever it is and whatever is deleted" {
-  set_time_limit(120s)
-  seed = u32(each(0..300))
-  var dice = random.new(seed)
-  fresh = of(by_hand.drawing(any_tree(seed, is_deep: false), seed), :box, :shown).output
-  (drawing, written) = split_output(fresh)
-  var edited = "", saved = List<Text>()
-  for line in written.lines() {
-    match dice.below(6) {
-      0 | 1 => {
-        saved.push("#{line}")
-        edited += "#{line}\n"
-      }
-      2 => edited += "\n".repeat(dice.below(2))
-      else => edited += "{line}\n"
-    }
-  }
-
-  output = of("{drawing}\n\n{edited}{each("", fresh)}", :box).output
-  expect output.lines().filter(line => line.starts_with("##")) == saved.map(line => line[..])
-  expect of(output, :box).output == output
 }

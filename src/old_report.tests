@@ -1,9 +1,11 @@
+// These tests tell an old report from the comments among it. Those on remarks are in remarks.tests,
+// and those on lines that someone has saved are in saved_lines.tests.
 import ./answer
 import ./fraction { whole }
 import ./printed { split_output }
 import ./reader
 
-const venue = """
+pub const venue = """
                                30%
   [Venue]+-- Hotel ($4k) --( )+-- Full --[ ]+-- Bar -- 9
          |                    |             +-- Dry -- 9
@@ -11,15 +13,15 @@ const venue = """
          +-- Office --[ ]-- Lobby -- 1
   """
 
-const next_tree = "[Food]+-- Buffet -- 4\n      +-- Dinner -- 6"
-const demo = "(Demo)-- Signs -- $50k"
+pub const next_tree = "[Food]+-- Buffet -- 4\n      +-- Dinner -- 6"
+pub const demo = "(Demo)-- Signs -- $50k"
 
 // Returns the drawing and the report, which has every section.
-fn redrawn(sketch: Str) -> (Text, Text) {
+pub fn redrawn(sketch: Str) -> (Text, Text) {
   split_output(answer.of(sketch, :ascii, :with_limit(whole(0))).output)
 }
 
-fn kept(drawing: Str, below: Str, has_next_tree: Bool = false) -> Text {
+pub fn kept(drawing: Str, below: Str, has_next_tree: Bool = false) -> Text {
   trees = reader.read_trees(if has_next_tree { "{drawing}\n\n{next_tree}" } else { drawing })
   found = removed_from(page.comments(below), trees[0], trees.get(1))
   found.map(comment => comment.printed()).join("")
@@ -102,91 +104,8 @@ test "a line that's been reworded is kept, and the rest of its report isn't" {
   expect kept(drawing, written.replace(verdict, "{verdict} Really?")) == "{verdict} Really?\n"
 }
 
-fn first_verdict(written: Str) -> Str {
+pub fn first_verdict(written: Str) -> Str {
   written.lines().first_where(line => line.starts_with("# Venue: ")) else panic("none")
-}
-
-test "a copy of the verdict with a remark is kept wherever it's put, and the report isn't" {
-  (drawing, written) = redrawn(venue)
-  lines = written.lines().map(line => "{line}\n")
-  mine = "{first_verdict(written)} {each("Agreed.", "(agreed)")}\n"
-  at = each(0..=lines.size)
-  expect kept(drawing, lines[..at].join("") + mine + lines[at..].join("")) == mine
-}
-
-test "a verdict with a remark doesn't give its place to a comment, or to a saved report" {
-  (drawing, written) = redrawn(venue)
-  verdict = first_verdict(written)
-  mine = "{verdict} {each("Agreed.", "(agreed)")}\n# Lunch: A is the only option, worth 5.\n"
-  expect kept(drawing, "{written.replace("{verdict}\n", mine)}\n{written}") == mine + written
-}
-
-test "a remark is kept after a list of names, even if all but the last have been renamed" {
-  options = ["Go", "A", "B", "C"].map(name => "+-- {name} -- {if name == "Go" { 9 } else { 1 }}")
-  (drawing, written) = redrawn("[ ]{options.join("\n   ")}")
-  edited = drawing.replace(" A ", " X ").replace(" B ", " Y ")
-  remarked = written.replace("A, B and C", "A, B and C, says Sam")
-  expect kept(edited, written) == ""
-  expect kept(edited, remarked).lines() == remarked.lines().filter(line => line.contains("Sam"))
-}
-
-test "the end of a name that's been shortened isn't taken for a remark" {
-  (drawing, written) = redrawn("[ ]+-- Bid low -- 9\n   +-- Walk away -- 1")
-  expect kept(drawing.replace(" low ", " ====").replace(" away ", " -----"), written) == ""
-}
-
-test "the last step of a label isn't taken for a remark once it's been renamed" {
-  inner = "+-- Wait -- 2\n               +-- Wait -- 1"
-  (drawing, written) = redrawn("[ ]-- Bid --[ ]{inner}")
-  expect written.contains("Bid > Wait (branch 2)")
-  expect kept(
-    drawing.replace("Wait", "Hold"),
-    written.replace("of Bid > Wait (branch 2)", "of Bid"),
-  ) == ""
-}
-
-test "a remark is kept whatever the names are like" {
-  name = each("Bid", "Bid, or not", "R and D > 5", "Step 1: choose one", "Plan", "Inc.", "branch 1")
-  gap = " ".repeat(name.size + 2)
-  (drawing, written) = redrawn("[{name}]+-- {name} -- 9\n{gap}+-- {name} low -- 1")
-  lines = written.lines().filter(
-    line => line.trim_suffix(".").ends_with(" {name}")
-      or line.ends_with("{name}")
-      or line.ends_with("low.")
-  )
-  line = each(lines)
-  remarked = line + each(" Check this.", "  low")
-  expect kept(drawing, written.replace("{line}\n", "{remarked}\n"))
-    == "{remarked}\n".repeat(written.count("{line}\n"))
-}
-
-test "a copy of a report, or of any line of it, is kept after a blank line" {
-  (drawing, written) = redrawn(venue)
-  (short, _) = written.cut_text(each("#\n# After Full", "#\n# Risk"))
-  expect kept(drawing, "{short}\n{written}") == written
-  for line in written.lines() { expect kept(drawing, "{short}\n{line}") == "{line}\n" }
-}
-
-test "the comments just above another tree are kept, even if the report could go on with them" {
-  (drawing, written) = redrawn(venue)
-  (short, _) = written.cut_text("#\n# Risk")
-  expect kept(drawing, "{short}\n{written[short.size..]}", has_next_tree: true)
-    == written[short.size..]
-}
-
-test "the next tree's verdict is kept wherever it's put in a report that's just above that tree" {
-  (drawing, written) = redrawn(venue)
-  lines = written.lines().map(line => "{line}\n")
-  mine =
-    "# Food: choose {each("Dinner", "Dinner, after all")}, worth 6. That's 2 more than Buffet.\n"
-  at = each(0..=lines.size)
-  expect kept(drawing, lines[..at].join("") + mine + lines[at..].join(""), has_next_tree: true)
-    == mine
-}
-
-test "a table that's saved with the next tree's verdict is kept with it" {
-  (_, saved) = redrawn(next_tree)
-  expect kept(redrawn(each(venue, demo)).0, saved, has_next_tree: true) == saved
 }
 
 // Returns the fate of each line below a redrawn [Food], which has [Drink] after it.

@@ -1,4 +1,5 @@
-// Takes the output apart for other tests. None of this uses wording.stet, which those tests check.
+// Takes the output apart, and puts it together, for other tests. None of this uses wording.stet,
+// which those tests check.
 import ./figures
 import ./fraction { Fraction }
 import ./helpers { ratio }
@@ -38,4 +39,9 @@ pub fn expect_number(text: Str, value: Fraction, currency: Str) {
   error = shown.value.sub(value).abs()
   expect not ratio(1, 200).is_below(error)
   expect not value.abs().mul(ratio(1, 2000)).is_below(error)
+}
+
+// Returns what's printed for a tree that has these comments.
+pub fn with_comments(mine: Str, output: Str) -> Text {
+  if mine.is_empty() { output } else { "{mine}\n{output}" }
 }
