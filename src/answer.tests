@@ -2,7 +2,7 @@
 // it with the slow model, and every row of its tables with the proved flips.
 import ./by_hand
 import ./flips { Flip }
-import ./fraction { Fraction, whole }
+import ./fraction { whole }
 import ./helpers { any_tree, model_marks, model_probability, model_value, name_by_id, name_of }
 import ./page { Page }
 import ./printed { between, cells, expect_number, next_line, report_lines }

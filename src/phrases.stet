@@ -1,7 +1,7 @@
 // Decides what a phrase above or below a branch means, and which branch it belongs to.
 import unicode
 import ./figures { Figure }
-import ./fraction { Fraction, whole }
+import ./fraction { Fraction }
 import ./hints
 import ./name_words
 import ./sketch { Kind }

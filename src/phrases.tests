@@ -1,3 +1,4 @@
+import ./fraction { whole }
 import ./helpers { ratio }
 
 const above_outcome = Neighbors { has_over: false, under: :chance }

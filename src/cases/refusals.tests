@@ -1,5 +1,5 @@
 // Whole runs of the command, on names with figures that are refused.
-import server/scenarios { CommandResult, run_command }
+import server/scenarios { run_command }
 import /src/main { expect_answer, refusal, with_tool }
 import /src/refusals { name_or_cost, name_or_probability }
 
