@@ -86,7 +86,8 @@
   unnamed squares prints 275 MB. An unnamed root is called `At the start`.
 - Every square is marked and reported, even one that the best plan never reaches.
 - A probability only moves between 0 and 1, and a cost no lower than 0. The other probabilities of the
-  event move whether they were written or filled in, and share equally if they're all 0.
+  event move whether they were written or filled in, and share equally if they're all 0. A cost that
+  wasn't drawn isn't an estimate.
 - A flip point is where another option draws level, even if it can never get ahead. For a choice
   that's tied now, it's the last value at which the same options are tied.
 - Numbers from the drawing are shown in full. Others are rounded to two places, or to four digits if
